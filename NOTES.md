@@ -1,0 +1,19 @@
+# Notes
+
+## Open questions about the spec
+- **May a fill-in have no starter letters?** The spec asks for "just enough", and the words' lengths
+  and crossings often settle a grid by themselves. Such a fill-in gets none.
+- **Is É the same letter as E?** Languages disagree, so accents are kept and É crosses only É. To
+  let it cross an E, type the answer without its accent.
+- **Is it a failure when an answer can't be placed?** Here it isn't: the puzzle is still made, the
+  answer is named, and the exit code is 0.
+
+## Rules that must always hold
+1. Every run of two or more letters, across or down, is one of my answers, and none is there twice.
+2. The grid is one connected piece.
+3. Each clue has the number of the square where its answer starts, and the numbers count up from 1
+   in reading order.
+4. The fill-in has exactly one solution, and no starter letter that it could do without.
+5. Each of my answers is either in the grid or named as left out.
+6. Every clue is on the page in full, and no text runs into other text or off the paper.
+7. The key is for the puzzle that's beside it.
