@@ -1,0 +1,90 @@
+// Reads the user's list, which has a line such as "Gold watch: A parting gift" for each answer.
+import unicode
+
+// What an answer puts in the grid, with one capital or digit for each square.
+pub type Letters = List<Char> where it.size >= 2
+
+pub data Answer {
+  typed: Text,  // The answer as the user wrote it.
+  letters: Letters,
+  clue: Text,
+}
+
+// A fill-in can be made from a list that has no clues.
+pub type Clues = required | optional
+
+pub type Mistake = too_short | unfit_character(Char) | no_clue | repeats_line(Int)
+
+pub data BadLine { line_number: Int, mistake: Mistake }
+
+pub fn Mistake.message(self) -> Text {
+  match self {
+    :too_short => "an answer needs at least two letters"
+    :unfit_character(character) => "'{character}' can't go in a square (write ANSWER: CLUE)"
+    :no_clue => "there's no clue (write ANSWER: CLUE)"
+    :repeats_line(earlier) => "this answer is already on line {earlier}"
+  }
+}
+
+// These may be in an answer, but get no square. Any other symbol is refused, since dropping the &
+// of R&D or the + of C++ would change the answer.
+fn is_word_break(character: Char) -> Bool {
+  character.is_space() or unicode.category(character) is :dash_punctuation
+}
+
+fn is_silent(character: Char) -> Bool { "'‘’\"“”.,!?¡¿()".chars.has(character) }
+
+fn letters_of(typed: Str) -> List<Char> {
+  // Composing comes last, so that an accent shares its letter's square however it was typed.
+  unicode.nfc(unicode.upper(typed)).chars
+    .filter(character => { not is_word_break(character) and not is_silent(character) })
+}
+
+pub fn Answer.spelling(self) -> Text { @letters.map(letter => "{letter}").join("") }
+
+// Returns the lengths of the answer's words, as a clue ends with them: (4, 5).
+pub fn Answer.enumeration(self) -> Text {
+  lengths = unicode.split_where(@typed, is_word_break).map(word => letters_of(word).size)
+  "({lengths.filter(length => length > 0).map(length => "{length}").join(", ")})"
+}
+
+fn single_spaced(text: Str) -> Text { unicode.words(text).join(" ") }
+
+fn parse_line(line: Str, clues: Clues) -> Answer {
+  // A tab is what separates two cells that are pasted from a spreadsheet.
+  separators = ascii_set(":\t")
+  (typed, clue) = match line.find_in(separators) {
+    some(at) => (single_spaced(line[..at]), single_spaced(line[at + 1..]))
+    none => (single_spaced(line), "")
+  }
+
+  characters = letters_of(typed)
+  for character in characters {
+    if not unicode.is_letter(character) and not unicode.is_digit(character) {
+      fail Mistake.unfit_character(character)
+    }
+  }
+
+  letters = Letters.of(characters) else fail Mistake.too_short
+  if clues is :required and clue.is_empty() { fail Mistake.no_clue }
+  Answer { typed, letters, clue }
+}
+
+// Returns the list's answers in order, or fails at its first mistake.
+pub fn parse(list: Str, clues: Clues) -> List<Answer> {
+  var answers = List<Answer>(), line_numbers = Map<List<Char>, Int>()
+  for index, untrimmed in list.trim_prefix("\u{feff}").lines() {
+    line = unicode.trim(untrimmed)
+    line_number = index + 1
+    if line.is_empty() or line.starts_with("#") { continue }
+    answer = parse_line(line, clues) catch mistake { fail BadLine { line_number, mistake } }
+    if line_numbers.get(answer.letters) is some(earlier) {
+      fail BadLine { line_number, mistake: :repeats_line(earlier) }
+    }
+
+    line_numbers[answer.letters] = line_number
+    answers.push(answer)
+  }
+
+  answers
+}
