@@ -1,4 +1,5 @@
 // Helpers for the other modules' tests.
+import ./answers { Answer }
 import ./grid { Grid, Square }
 
 // Returns the grid that has these rows, where a dot is an empty square.
@@ -11,4 +12,9 @@ pub fn drawn(rows: [Str]) -> Grid {
   }
 
   grid
+}
+
+// Returns the answers for these words, which have no clues.
+pub fn listed(words: Str) -> List<Answer> {
+  answers.parse(words.replace(" ", "\n"), :optional) catch _ { panic("a sample has a mistake") }
 }
