@@ -18,3 +18,31 @@ pub fn drawn(rows: [Str]) -> Grid {
 pub fn listed(words: Str) -> List<Answer> {
   answers.parse(words.replace(" ", "\n"), :optional) catch _ { panic("a sample has a mistake") }
 }
+
+pub const party_list: Str = embed "../examples/retirement.txt"
+
+pub fn party() -> List<Answer> {
+  answers.parse(party_list, :required) catch _ { panic("the example has a mistake") }
+}
+
+// Generated words use few letters, so that they cross often and are easily confused.
+pub type FewLetters = a | b | c | d
+
+pub data ShortWord {
+  first: FewLetters,
+  second: FewLetters,
+  third: FewLetters?,
+  fourth: FewLetters?,
+}
+
+// Returns the different words among these, and at most `limit` of them.
+pub fn generated(first: ShortWord, rest: [ShortWord], limit: Size) -> List<Answer> {
+  var words = List<Text>()
+  for word in [first] + rest {
+    words.push_unique(
+      "{word.first.name}{word.second.name}{word.third?.name else ""}{word.fourth?.name else ""}"
+    )
+  }
+
+  listed(words.first_items(limit).join(" "))
+}

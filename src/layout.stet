@@ -1,0 +1,134 @@
+// Words that are interlocked so far, and the places where another could go.
+import random
+import ./answers { Answer }
+import ./grid { Direction, Frame, Grid, Square }
+
+// `word` is a position in the list of answers.
+pub data Placement { word: Size, start: Square, direction: Direction }
+
+// `open` is the direction in which a second word could still pass through the square.
+data Cell { letter: Char, open: Direction? }
+
+pub type Layout {
+  cells: Map<Square, Cell>,
+  frame: Frame,
+  crossings: Int,
+  pub readonly placements: List<Placement>,
+}
+
+// How many squares of area one more crossing is worth.
+const crossing_worth = 10
+
+// In the queue to be placed, a word may be overtaken by one that's nearly this much shorter.
+const shuffling = 6
+
+// Rewards crossings, and a frame that's small and nearly square.
+fn score_of(crossings: Int, frame: Frame) -> Int {
+  excess = frame.width() - frame.height()
+  crossings * crossing_worth - frame.width() * frame.height() - excess * excess
+}
+
+pub fn Layout.score(self) -> Int { score_of(@crossings, @frame) }
+
+pub fn Layout.new(answers: [Answer], first: Placement) -> Layout {
+  var layout = Layout {
+    cells: Map(),
+    frame: Frame.around(first.start),
+    crossings: 0,
+    placements: [],
+  }
+
+  layout.write(answers[first.word].letters, first)
+  layout
+}
+
+fn Layout.frame_with(self, letters: [Char], place: Placement) -> Frame {
+  @frame.including(place.start).including(place.start.moved(place.direction, letters.size - 1))
+}
+
+fn Layout.write(edit self, letters: [Char], place: Placement) {
+  for at, letter in letters {
+    square = place.start.moved(place.direction, at)
+    if edit @cells.get(square) is some(cell) {
+      cell.open = none
+      @crossings += 1
+    } else {
+      @cells[square] = Cell { letter, open: place.direction.turned() }
+    }
+  }
+
+  @frame = @frame_with(letters, place)
+  @placements.push(place)
+}
+
+// Returns how many words this one would cross. Returns none if it would clash with a letter, or
+// touch one that it doesn't cross.
+fn Layout.crossings_at(self, letters: [Char], place: Placement) -> Int? {
+  Placement { start, direction, .. } = place
+  var crossings = 0
+  for at, letter in letters {
+    square = start.moved(direction, at)
+    if @cells.get(square) is some(cell) {
+      if cell.letter != letter or cell.open != direction { return none }
+      crossings += 1
+    } else if [-1, 1].any(side => @cells.has(square.moved(direction.turned(), side))) {
+      return none
+    }
+  }
+
+  if [-1, letters.size].any(end => @cells.has(start.moved(direction, end))) { return none }
+  crossings
+}
+
+// Returns the place where a word would score best, choosing at random among equals.
+fn Layout.best_place(self, letters: [Char], word: Size, edit rng: random.Rng) -> Placement? {
+  var best: Placement? = none, best_score = Int.min_value(), ties = 0
+  for square, cell in @cells {
+    direction = cell.open else continue
+    for at, letter in letters {
+      if letter != cell.letter { continue }
+      place = Placement { word, start: square.moved(direction, -at), direction }
+      crossings = @crossings_at(letters, place) else continue
+      score = score_of(crossings, @frame_with(letters, place))
+      if score < best_score { continue }
+      ties = if score == best_score { ties + 1 } else { 1 }
+      best_score = score
+      if rng.below(ties) == 0 { best = place }
+    }
+  }
+
+  best
+}
+
+pub fn Layout.unplaced(self, answers: [Answer]) -> List<Size> {
+  var is_placed = List.filled(answers.size, false)
+  for place in @placements { is_placed[place.word] = true }
+  var words = List<Size>()
+  for word, _ in answers {
+    if not is_placed[word] { words.push(word) }
+  }
+
+  words
+}
+
+// Adds words until none of the rest fits anywhere. Long ones tend to go first, while there's room.
+pub fn Layout.fill(edit self, answers: [Answer], edit rng: random.Rng) {
+  loop {
+    placed_before = @placements.size
+    var queue = @unplaced(answers).map(word => (answers[word].letters.size, word))
+    rng.shuffle(edit queue)
+    for edit turn in queue { turn.0 += rng.below(shuffling) }
+    for (_, word) in queue.sorted_by(turn => -turn.0) {
+      letters = answers[word].letters
+      if @best_place(letters, word, edit rng) is some(place) { @write(letters, place) }
+    }
+
+    if @placements.size == placed_before { return }
+  }
+}
+
+pub fn Layout.grid(self) -> Grid {
+  var grid = Grid {}
+  for square, cell in @cells { grid.letters[square] = cell.letter }
+  grid
+}

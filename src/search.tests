@@ -1,0 +1,39 @@
+import ./samples { ShortWord, generated, listed, party }
+
+// Reads the runs from a picture of the grid, as a person would, without the program's help.
+fn runs_in(picture: Str) -> List<Text> {
+  rows = picture.lines().map(line => line.split(' ').list())
+  var lines = rows.map(row => row.join(""))
+  for column in 0..rows[0].size { lines.push(rows.map(row => row[column]).join("")) }
+  lines.join(".").split('.').filter(run => run.char_count() >= 2).map(run => "{run}")
+}
+
+test "each answer is a run or is left out, and there are no other runs" (
+  first: ShortWord,
+  rest: List<ShortWord>,
+  seed: Int,
+) {
+  answers = generated(first, rest, 20)
+  puzzle = interlock(answers, seed)
+  found = runs_in(puzzle.grid.picture()) + puzzle.left_out.map(answer => answer.spelling())
+  expect found.sorted() == answers.map(answer => answer.spelling()).sorted()
+}
+
+test "answers that share no letter with the rest are left out, whichever is tried first" {
+  puzzle = interlock(listed("zzzzzzzzzz cake xy tea"), each(0..20))
+  expect puzzle.left_out.map(answer => answer.typed) == ["zzzzzzzzzz", "xy"]
+}
+
+test "a word isn't hidden inside a longer one" {
+  puzzle = interlock(listed("cat cats"), each(0..5))
+  expect puzzle.grid.letters.size == 6
+}
+
+test "one answer makes a puzzle" {
+  expect interlock(listed("tea"), 1).grid.picture() == "T E A\n"
+}
+
+test "the seed chooses the grid" {
+  expect interlock(party(), 1).grid == interlock(party(), 1).grid
+  expect interlock(party(), 1).grid != interlock(party(), 2).grid
+}
