@@ -17,10 +17,10 @@ pub type Layout {
 }
 
 // How many squares of area one more crossing is worth.
-const crossing_worth = 10
+const crossing_worth = 25
 
 // In the queue to be placed, a word may be overtaken by one that's nearly this much shorter.
-const shuffling = 6
+const shuffling = 10
 
 // Rewards crossings, and a frame that's small and nearly square.
 fn score_of(crossings: Int, frame: Frame) -> Int {
@@ -98,6 +98,26 @@ fn Layout.best_place(self, letters: [Char], word: Size, edit rng: random.Rng) ->
   }
 
   best
+}
+
+// Returns what can stay of these placements: the first, and those that are still joined to it.
+// Taking a word out may leave two others touching, so each has to fit again as it's put back.
+pub fn Layout.rebuilt(answers: [Answer], take placements: List<Placement>) -> Layout {
+  var layout = Layout(answers, placements.remove(0))
+  loop {
+    var waiting = List<Placement>()
+    for place in placements {
+      letters = answers[place.word].letters
+      match layout.crossings_at(letters, place) {
+        some(0) => waiting.push(place)
+        some(_) => layout.write(letters, place)
+        none => {}
+      }
+    }
+
+    if waiting.size == placements.size { return layout }
+    placements = waiting
+  }
 }
 
 pub fn Layout.unplaced(self, answers: [Answer]) -> List<Size> {

@@ -11,9 +11,10 @@ import ./search
 data Options {
   list: cli.FileOrDash,  // the answers and clues, or - for standard input
   seed: Int = 1,         // another number gives another grid
+  tries: search.Tries?,  // how many layouts to try (by default, a few seconds' worth)
 }
 
-Options is cli.Cli { list as "LIST", seed as "--seed N" }
+Options is cli.Cli { list as "LIST", seed as "--seed N", tries as "--tries N" }
 
 // The ways that a run can fail. Each holds the message for the user.
 type Failure = bad_list(Text) | read_failed(Text)
@@ -41,7 +42,8 @@ fn summary(puzzle: Puzzle) -> Text {
 
 fn run(options: Options) {
   supplied = read_answers(options.list.path())
-  puzzle = search.interlock(supplied, options.seed)
+  tries = options.tries else search.default_tries(supplied)
+  puzzle = search.interlock(supplied, options.seed, tries)
   Console.print(summary(puzzle).trim_end())
 }
 

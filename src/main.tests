@@ -13,7 +13,7 @@ fn refusal(exit_code: Int, message: Str) -> CommandResult {
 
 test "the grid is printed, and what couldn't be placed is named" with scenarios {
   with_tool(() => {
-    outcome = run_command("list")
+    outcome = run_command("list --tries 40")
     expect outcome.exit_code == 0
     expect outcome.stdout.ends_with(
       "\n\nPlaced 2 of 3 answers in 3 by 3 squares, with 1 crossing.\nCouldn't place: Zoo bus\n"

@@ -1,9 +1,29 @@
-// Looks for a good way to interlock the answers.
+// Looks for a good way to interlock the answers, by simulated annealing. Each try takes a few words
+// out of a layout and puts them back where they now fit best.
+import parallel
 import random
 import ./answers { Answer }
 import ./grid { Square }
 import ./layout { Layout, Placement }
 import ./puzzle { Puzzle }
+
+pub type Tries = Int where it >= 1, "has to be at least 1"
+
+// The tries are shared among this many separate searches. It doesn't depend on the number of cores,
+// so that a seed gives the same grid on any machine.
+const search_count = 8
+
+// A try takes out up to this many words.
+const most_removed = 6
+
+// At first, a search often accepts a layout that scores this much worse. By its end it never does.
+const first_temperature = 25.0
+
+// A try takes longer for a longer list, so that gets fewer.
+pub fn default_tries(answers: [Answer]) -> Tries {
+  letter_count = answers.sum(answer => answer.letters.size)
+  (30_000_000 / max(letter_count, 1)).clamp(1, 160_000)
+}
 
 fn grown_from(answers: [Answer], word: Size, edit rng: random.Rng) -> Layout {
   first = Placement { word, start: Square { row: 0, column: 0 }, direction: :across }
@@ -26,11 +46,48 @@ fn first_layout(answers: [Answer], edit rng: random.Rng) -> Layout {
   best
 }
 
-// The same answers and seed always give the same puzzle.
-pub fn interlock(answers: [Answer], seed: Int) -> Puzzle {
+fn varied(layout: Layout, answers: [Answer], edit rng: random.Rng) -> Layout {
+  var kept = copy layout.placements
+  for _ in 0..rng.between(1, most_removed) {
+    if kept.size > 1 { _ = kept.remove(rng.below(kept.size)) }
+  }
+
+  var next = Layout.rebuilt(answers, kept)
+  next.fill(answers, edit rng)
+  next
+}
+
+// Placing one more answer counts for more than any score.
+fn rank(layout: Layout) -> (Int, Int) { (layout.placements.size, layout.score()) }
+
+fn annealed(answers: [Answer], tries: Int, edit rng: random.Rng) -> Layout {
+  var current = first_layout(answers, edit rng)
+  var best = copy current
+  for done in 1..tries {
+    next = varied(current, answers, edit rng)
+    temperature = first_temperature * F64(tries - done) / F64(tries)
+    is_accepted = if next.placements.size == current.placements.size {
+      rng.float() < (F64(next.score() - current.score()) / temperature).exp()
+    } else {
+      next.placements.size > current.placements.size
+    }
+
+    if rank(next) > rank(best) { best = next }
+    if is_accepted { current = next }
+  }
+
+  best
+}
+
+// The same answers, seed and tries always give the same puzzle.
+pub fn interlock(answers: [Answer], seed: Int, tries: Tries) -> Puzzle {
   require not answers.is_empty()
 
-  var rng = random.new(seed)
-  best = first_layout(answers, edit rng)
+  layouts = parallel.filled_by(search_count, index => {
+    var rng = random.stream(seed, index)
+    annealed(answers, tries.ceil_div(search_count), edit rng)
+  })
+
+  best = layouts.max_by(rank) else panic("there's at least one search")
   Puzzle.of(best.grid(), answers) catch flaw { panic("the search made a bad grid: {flaw}") }
 }

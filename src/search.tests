@@ -14,26 +14,45 @@ test "each answer is a run or is left out, and there are no other runs" (
   seed: Int,
 ) {
   answers = generated(first, rest, 20)
-  puzzle = interlock(answers, seed)
+  puzzle = interlock(answers, seed, 40)
   found = runs_in(puzzle.grid.picture()) + puzzle.left_out.map(answer => answer.spelling())
   expect found.sorted() == answers.map(answer => answer.spelling()).sorted()
 }
 
 test "answers that share no letter with the rest are left out, whichever is tried first" {
-  puzzle = interlock(listed("zzzzzzzzzz cake xy tea"), each(0..20))
+  puzzle = interlock(listed("zzzzzzzzzz cake xy tea"), each(0..20), 1)
   expect puzzle.left_out.map(answer => answer.typed) == ["zzzzzzzzzz", "xy"]
 }
 
 test "a word isn't hidden inside a longer one" {
-  puzzle = interlock(listed("cat cats"), each(0..5))
+  puzzle = interlock(listed("cat cats"), each(0..5), 40)
   expect puzzle.grid.letters.size == 6
 }
 
 test "one answer makes a puzzle" {
-  expect interlock(listed("tea"), 1).grid.picture() == "T E A\n"
+  expect interlock(listed("tea"), 1, 40).grid.picture() == "T E A\n"
 }
 
 test "the seed chooses the grid" {
-  expect interlock(party(), 1).grid == interlock(party(), 1).grid
-  expect interlock(party(), 1).grid != interlock(party(), 2).grid
+  expect interlock(party(), 1, 40).grid == interlock(party(), 1, 40).grid
+  expect interlock(party(), 1, 40).grid != interlock(party(), 2, 40).grid
+}
+
+test "a word that was boxed out is let in by a later try" {
+  puzzle = interlock(listed("zzzzzzzzzz cake xx xy tea retire"), each(0..20), 200)
+  expect puzzle.left_out.map(answer => answer.typed) == ["zzzzzzzzzz", "xx", "xy"]
+}
+
+test "four words that can make a ring do" {
+  puzzle = interlock(listed("cart crab bulk tank"), each(0..10), 400)
+  expect puzzle.crossing_count() == 4 and puzzle.grid.letters.size == 12
+}
+
+// One try leaves these in about 500 squares, with little more than the 29 crossings that join them.
+test "thirty answers make a compact grid with plenty of crossings" {
+  puzzle = interlock(party(), each(1..=3), 4000)
+  frame = puzzle.grid.frame()
+  expect puzzle.left_out.is_empty()
+  expect frame.width() * frame.height() <= 400
+  expect puzzle.crossing_count() >= 33
 }
