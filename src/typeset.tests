@@ -1,0 +1,37 @@
+test "text is measured by its letters" {
+  expect width_of("Wi", 1000.0) == 1166.0
+  expect width_of("\u{e9}", 10.0) == width_of("e\u{301}", 10.0)
+}
+
+test "a line breaks at a space if it can, and inside a word if it must" {
+  expect wrap("one two three", 10.0, 40.0) == ["one two", "three"]
+  expect wrap("WWWWWW", 10.0, 40.0) == ["WWWW", "WW"]
+}
+
+table Piece | text: Str {
+  space     | " "
+  short     | "it"
+  long      | "WWWWWWWWW"
+  hyphen    | "-"
+  stop      | "."
+  accented  | "é"
+  chinese   | "退休"
+  emoji     | "🎉"
+}
+
+test "wrapping loses nothing, and no line is too wide" (pieces: List<Piece>) {
+  text = unicode.words(pieces.map(piece => piece.text).join("")).join(" ")
+  lines = wrap(text, 10.0, 60.0)
+  expect lines.join("").replace(" ", "") == text.replace(" ", "")
+  expect lines.all(line => width_of(line, 10.0) <= 60.0)
+}
+
+test "two columns are split at the best place" (blocks: List<u8>) {
+  heights: List<Size> = blocks.map(height => Size(height))
+  columns = balance(heights, 2)
+  expect columns.size == heights.size and columns.is_sorted() and columns.all(column => column < 2)
+  longest = List.filled_by(heights.size + 1, at => max(heights[..at].sum(), heights[at..].sum()))
+  expect longest[columns.count(column => column == 0)] == longest.min()
+}
+
+expect balance([3, 1, 1, 1, 2, 1], 3) == [0, 1, 1, 1, 2, 2]
