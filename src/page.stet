@@ -1,0 +1,193 @@
+// Arranges a title, a grid and columns of text on one sheet of paper. Lengths are in points.
+import ./grid { Frame, Square }
+import ./typeset
+
+pub table Paper | width: F64 | height: F64 {
+  letter        | 612.0      | 792.0
+  a4            | 595.3      | 841.9
+}
+
+// What's shown in one square of the grid.
+pub data Tile { square: Square, number: Int? = none, letter: Char? = none }
+
+pub data Item { label: Text = "", text: Text }
+pub data Section { heading: Text, items: List<Item> }
+
+pub data Content {
+  title: Text,
+  subtitle: Text,
+  frame: Frame,
+  tiles: List<Tile>,
+  sections: List<Section>,
+  least_column_width: F64,
+}
+
+pub type Style = title | subtitle | heading | label | body | number | letter
+pub type Anchor = start | middle | end
+
+// One line of text, with its baseline at `y`.
+pub data Line { text: Text, x: F64, y: F64, size: F64, style: Style, anchor: Anchor = :start }
+
+pub data Cell { x: F64, y: F64, side: F64 }
+
+// A page is laid out on a sheet that's `zoom` times the size of the paper, and shrunk to print.
+pub data Page { paper: Paper, zoom: F64, cells: List<Cell> = [], lines: List<Line> = [] }
+
+const margin = 40.0
+const gutter = 16.0
+const title_size = 24.0
+const body_size = 10.0
+const line_height = 12
+const item_gap = 3
+const heading_height = 22
+const label_gap = 5.0
+const least_side = 21.0
+const most_side = 36.0
+
+pub fn Page.width(self) -> F64 { @paper.width * @zoom }
+pub fn Page.height(self) -> F64 { @paper.height * @zoom }
+fn Page.left(self) -> F64 { margin * @zoom }
+fn Page.inner_width(self) -> F64 { @width() - 2.0 * @left() }
+
+// Adds centered lines below `top`, and returns where they end.
+fn Page.add_centered(edit self, text: Str, size: F64, style: Style, top: F64) -> F64 {
+  var bottom = top
+  if text.is_empty() { return bottom }
+  for row in typeset.wrap(text, size, @inner_width()) {
+    @lines.push(Line {
+      text: row,
+      x: @width() / 2.0,
+      y: bottom + size,
+      size,
+      style,
+      anchor: :middle,
+    })
+
+    bottom += size * 1.3
+  }
+
+  bottom
+}
+
+fn Page.add_grid(edit self, content: Content, top: F64, side: F64) {
+  left = (@width() - side * F64(content.frame.width())) / 2.0
+  for tile in content.tiles {
+    x = left + side * F64(tile.square.column - content.frame.top_left.column)
+    y = top + side * F64(tile.square.row - content.frame.top_left.row)
+    @cells.push(Cell { x, y, side })
+    if tile.number is some(number) {
+      @lines.push(Line {
+        text: "{number}",
+        x: x + side * 0.07,
+        y: y + side * 0.3,
+        size: side * 0.29,
+        style: :number,
+      })
+    }
+
+    if tile.letter is some(letter) {
+      // A letter sits a little low, to clear the number.
+      @lines.push(Line {
+        text: "{letter}",
+        x: x + side * 0.5,
+        y: y + side * 0.8,
+        size: side * 0.56,
+        style: :letter,
+        anchor: :middle,
+      })
+    }
+  }
+}
+
+// An item's lines, which stay in one column. A section's first item keeps its heading with it.
+data Block { lines: List<Line> = [], height: Size = 0 }
+
+fn Block.add(edit self, text: Str, x: F64, style: Style, anchor: Anchor = :start) {
+  @lines.push(Line { text, x, y: F64(@height) + body_size, size: body_size, style, anchor })
+}
+
+fn blocks_of(sections: [Section], column_width: F64) -> List<Block> {
+  var blocks = List<Block>()
+  for section in sections {
+    label_width = section.items
+        .map(item => typeset.width_of(item.label, body_size))
+        .max_by(width => width)
+      else 0.0
+    indent = if label_width > 0.0 { label_width + label_gap } else { 0.0 }
+    for at, item in section.items {
+      var block = Block {}
+      if at == 0 {
+        block.lines.push(Line {
+          text: section.heading,
+          x: 0.0,
+          y: F64(heading_height - 6),
+          size: 12.0,
+          style: :heading,
+        })
+
+        block.height += heading_height
+      }
+
+      if not item.label.is_empty() { block.add(item.label, label_width, :label, :end) }
+      for row in typeset.wrap(item.text, body_size, column_width - indent) {
+        block.add(row, indent, :body)
+        block.height += line_height
+      }
+
+      block.height += item_gap
+      blocks.push(block)
+    }
+  }
+
+  blocks
+}
+
+// Returns the sections in columns of about the same length, with their tops at 0.
+fn Page.columns_of(self, content: Content) -> Block {
+  room = @inner_width() + gutter
+  count =
+    (room / (content.least_column_width + gutter)).floor().to_int() else panic("a finite sheet")
+  pitch = room / F64(max(count, 1))
+  blocks = blocks_of(content.sections, pitch - gutter)
+  var whole = Block {}, heights = List.filled(max(count, 1), 0)
+  for at, column in typeset.balance(blocks.map(block => block.height), heights.size) {
+    for line in blocks[at].lines {
+      whole.lines.push(Line {
+        ..line,
+        x: @left() + pitch * F64(column) + line.x,
+        y: F64(heights[column]) + line.y,
+      })
+    }
+
+    heights[column] += blocks[at].height
+    whole.height = max(whole.height, heights[column])
+  }
+
+  whole
+}
+
+// Returns none if the text would leave too little room for the grid.
+fn arranged_at(content: Content, paper: Paper, zoom: F64) -> Page? {
+  var page = Page { paper, zoom }
+  title_end = page.add_centered(content.title, title_size, :title, page.left())
+  grid_top = page.add_centered(content.subtitle, body_size, :subtitle, title_end) + gutter
+  columns = page.columns_of(content)
+  grid_room = page.height() - page.left() - F64(columns.height) - gutter - grid_top
+  rows = F64(content.frame.height())
+  side = min(most_side, min(grid_room / rows, page.inner_width() / F64(content.frame.width())))
+  if side < least_side { return none }
+
+  page.add_grid(content, grid_top, side)
+  columns_top = grid_top + side * rows + gutter
+  for line in columns.lines { page.lines.push(Line { ..line, y: columns_top + line.y }) }
+  page
+}
+
+// Nothing is ever cut. If it doesn't all fit on the paper, it's all drawn smaller.
+pub fn arrange(content: Content, paper: Paper) -> Page {
+  var zoom = 1.0
+  loop {
+    if arranged_at(content, paper, zoom) is some(page) { return page }
+    zoom *= 1.03
+  }
+}
