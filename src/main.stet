@@ -3,21 +3,34 @@ import cli
 import io
 import system
 import ./answers { Answer }
+import ./page { Page, Paper }
 import ./puzzle { Puzzle }
 import ./search
+import ./sheets
+import ./svg
 
 // Makes a crossword from a list that has a line such as "Gold watch: A parting gift" for each
 // answer.
 data Options {
-  list: cli.FileOrDash,  // the answers and clues, or - for standard input
-  seed: Int = 1,         // another number gives another grid
-  tries: search.Tries?,  // how many layouts to try (by default, a few seconds' worth)
+  list: cli.FileOrDash,       // the answers and clues, or - for standard input
+  out: cli.File?,             // save puzzle.svg and key.svg in this folder
+  title: Text = "Crossword",  // the heading of both sheets
+  paper: Paper = :letter,     // the size of the sheets
+  seed: Int = 1,              // another number gives another grid
+  tries: search.Tries?,       // how many layouts to try (by default, a few seconds' worth)
 }
 
-Options is cli.Cli { list as "LIST", seed as "--seed N", tries as "--tries N" }
+Options is cli.Cli {
+  list as "LIST",
+  out as "-o --out FOLDER",
+  title as "--title TEXT",
+  paper as "--paper",
+  seed as "--seed N",
+  tries as "--tries N"
+}
 
 // The ways that a run can fail. Each holds the message for the user.
-type Failure = bad_list(Text) | read_failed(Text)
+type Failure = bad_list(Text) | read_failed(Text) | write_failed(Text)
 
 fn read_answers(list: Path?) -> List<Answer> {
   bytes = io.reader_or_stdin(list).read_all() catch e { fail Failure.read_failed("{e}") }
@@ -40,11 +53,43 @@ fn summary(puzzle: Puzzle) -> Text {
   text
 }
 
+// An old key is removed first and the new one is saved last. So a run that stops partway never
+// leaves a puzzle beside the key to a different one.
+fn save(folder: Path, puzzle_page: Page, key_page: Page) {
+  io.make_folders(folder)
+  _lock = io.lock("{folder}/")
+  io.remove("{folder}/key.svg")
+  io.save("{folder}/puzzle.svg", svg.document(puzzle_page))
+  io.save("{folder}/key.svg", svg.document(key_page))
+}
+
+// Beyond this, text prints smaller than 7 points.
+const most_legible_zoom = 1.43
+
+// Returns what to tell the user.
+fn save_sheets(puzzle: Puzzle, options: Options, folder: Path) -> Text {
+  puzzle_page = page.arrange(sheets.crossword(puzzle, options.title), options.paper)
+  key_page = page.arrange(sheets.key(puzzle, options.title), options.paper)
+  save(folder, puzzle_page, key_page) catch e { fail Failure.write_failed("{e}") }
+  var message = "Saved puzzle.svg and key.svg."
+  if puzzle_page.zoom > most_legible_zoom {
+    message += "\nThe print is small. For full size, enlarge it {puzzle_page.zoom.to_fixed(1)} times."
+  }
+
+  message
+}
+
 fn run(options: Options) {
   supplied = read_answers(options.list.path())
   tries = options.tries else search.default_tries(supplied)
   puzzle = search.interlock(supplied, options.seed, tries)
-  Console.print(summary(puzzle).trim_end())
+  ending = match options.out {
+    some(folder) => save_sheets(puzzle, options, folder.path())
+    none => "To save it as SVG, add --out FOLDER."
+  }
+
+  // Printing comes last, since a closed pipe ends the program.
+  Console.print(summary(puzzle) + ending)
 }
 
 fn report_error(exit_code: u8, message: Str) -> u8 {
@@ -57,6 +102,7 @@ fn main() -> u8 {
     return match failure {
       :bad_list(message) => report_error(1, message)
       :read_failed(message) => report_error(2, message)
+      :write_failed(message) => report_error(3, message)
     }
   }
 

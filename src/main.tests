@@ -1,5 +1,5 @@
 // These tests run the real main on a simulated machine.
-import server/scenarios { CommandResult, run_command }
+import server/scenarios { CommandResult, check_concurrent, read_file, run_command }
 
 const small_list = "Tea: A drink\nZoo bus: A ride\nCat: A pet\n"
 
@@ -17,6 +17,7 @@ test "the grid is printed, and what couldn't be placed is named" with scenarios 
     expect outcome.exit_code == 0
     expect outcome.stdout.ends_with(
       "\n\nPlaced 2 of 3 answers in 3 by 3 squares, with 1 crossing.\nCouldn't place: Zoo bus\n"
+        + "To save it as SVG, add --out FOLDER.\n"
     )
   })
 }
@@ -28,5 +29,43 @@ test "a list that can't be used is refused" with scenarios {
     expect run_command("-", input: "# Nothing yet") == refusal(1, "the list has no answers")
     expect run_command("-", input: [0xff]) == refusal(1, "the list isn't UTF-8 text")
     expect run_command("missing") == refusal(2, "\"missing\": no such file or folder")
+  })
+}
+
+fn saved(name: Str) -> Text { read_file("sheets/{name}") else panic("{name} wasn't saved") }
+
+test "a puzzle and its key are saved, with the user's text escaped" with scenarios {
+  with_tool(() => {
+    list = "Tea: <b> & \u{1} leaves\nCat: A pet"
+    outcome = run_command("- -o sheets --tries 40 --paper a4 --title 'Q&A'", input: list)
+    expect outcome.exit_code == 0 and outcome.stdout.ends_with("Saved puzzle.svg and key.svg.\n")
+    expect saved("puzzle.svg").contains(">&lt;b&gt; &amp; \u{fffd} leaves (3)<")
+    expect saved("puzzle.svg").contains("width=\"595.30pt\"")
+    expect saved("puzzle.svg").count("class=\"letter\"") == 0
+    expect saved("key.svg").count("class=\"letter\"") == 5
+    expect saved("key.svg").contains(">Q&amp;A<")
+  })
+}
+
+test "a folder that can't be made is reported" with scenarios {
+  with_tool(() => {
+    outcome = run_command("list -o list --tries 40")
+    expect outcome.exit_code == 3 and not outcome.stdout.contains("Saved")
+  })
+}
+
+test "whatever fails, a key is never left beside a different puzzle" with scenarios {
+  with_tool(() => {
+    expect run_command("list -o sheets --tries 1 --title Old").exit_code == 0
+    simulate(() => { _ = run_command("list -o sheets --tries 1 --title New") })
+    if read_file("sheets/key.svg") is some(key) {
+      expect key.contains(">New<") == saved("puzzle.svg").contains(">New<")
+    }
+  })
+}
+
+test "two runs that save to one folder take turns" with scenarios {
+  with_tool(() => {
+    check_concurrent("list -o sheets --tries 1 --title One", "list -o sheets --tries 1 --title Two")
   })
 }

@@ -1,0 +1,50 @@
+// Writes a page as SVG.
+import markup
+import ./page { Cell, Line, Page, Style }
+import ./typeset
+
+const ink = "#1c2430"
+const accent = "#1d5c86"
+
+table color_of(style: Style) -> Str {
+  :title or :heading or :label => accent
+  :subtitle                    => "#59626e"
+  :body or :number or :letter  => ink
+}
+
+// Only digits are as wide in bold as they're measured, so bold is kept to numbers and short text.
+fn weight_of(style: Style) -> Str {
+  if style is :heading | :label { "bold" } else { "normal" }
+}
+
+fn points(length: F64) -> Text { length.to_fixed(2) }
+
+fn cell_element(cell: Cell) -> Html {
+  """
+    <rect x="{points(cell.x)}" y="{points(cell.y)}" width="{points(cell.side)}" height="{points(cell.side)}" fill="white"/>
+
+    """
+}
+
+fn line_element(line: Line) -> Html {
+  """
+    <text class="{line.style.name}" x="{points(line.x)}" y="{points(line.y)}" font-size="{points(line.size)}" font-weight="{weight_of(line.style)}" text-anchor="{line.anchor.name}" fill="{color_of(line.style)}">{line.text}</text>
+
+    """
+}
+
+pub fn document(page: Page) -> Text {
+  width = points(page.width())
+  height = points(page.height())
+  cells = page.cells.map(cell_element)
+  lines = page.lines.map(line_element)
+  image: Html = """
+    <svg xmlns="http://www.w3.org/2000/svg" width="{points(page.paper.width)}pt" height="{points(page.paper.height)}pt" viewBox="0 0 {width} {height}" font-family="{typeset.font_family}">
+    <rect width="{width}" height="{height}" fill="white"/>
+    <g stroke="{ink}" stroke-width="1">
+    {cells}</g>
+    {lines}</svg>
+
+    """
+  image.xml()
+}
