@@ -147,8 +147,14 @@ pub fn Layout.fill(edit self, answers: [Answer], edit rng: random.Rng) {
   }
 }
 
+// A tall layout has its rows and columns exchanged, which leaves more room for the clues below it.
 pub fn Layout.grid(self) -> Grid {
+  is_tall = @frame.height() > @frame.width()
   var grid = Grid {}
-  for square, cell in @cells { grid.letters[square] = cell.letter }
+  for square, cell in @cells {
+    shown_at = if is_tall { Square { row: square.column, column: square.row } } else { square }
+    grid.letters[shown_at] = cell.letter
+  }
+
   grid
 }

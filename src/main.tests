@@ -39,7 +39,7 @@ test "a puzzle and its key are saved, with the user's text escaped" with scenari
     list = "Tea: <b> & \u{1} leaves\nCat: A pet"
     outcome = run_command("- -o sheets --tries 40 --paper a4 --title 'Q&A'", input: list)
     expect outcome.exit_code == 0 and outcome.stdout.ends_with("Saved puzzle.svg and key.svg.\n")
-    expect saved("puzzle.svg").contains(">&lt;b&gt; &amp; \u{fffd} leaves (3)<")
+    expect saved("puzzle.svg").contains(">&lt;b&gt; &amp; \u{fffd} leaves\u{a0}(3)<")
     expect saved("puzzle.svg").contains("width=\"595.30pt\"")
     expect saved("puzzle.svg").count("class=\"letter\"") == 0
     expect saved("key.svg").count("class=\"letter\"") == 5

@@ -30,8 +30,17 @@ pub data Line { text: Text, x: F64, y: F64, size: F64, style: Style, anchor: Anc
 
 pub data Cell { x: F64, y: F64, side: F64 }
 
+// A tint behind the grid. Without it, a gap with words all around would look like a square to fill.
+pub data Panel { x: F64, y: F64, width: F64, height: F64 }
+
 // A page is laid out on a sheet that's `zoom` times the size of the paper, and shrunk to print.
-pub data Page { paper: Paper, zoom: F64, cells: List<Cell> = [], lines: List<Line> = [] }
+pub data Page {
+  paper: Paper,
+  zoom: F64,
+  panel: Panel? = none,
+  cells: List<Cell> = [],
+  lines: List<Line> = [],
+}
 
 const margin = 40.0
 const gutter = 16.0
@@ -39,7 +48,9 @@ const title_size = 24.0
 const body_size = 10.0
 const line_height = 12
 const item_gap = 3
-const heading_height = 22
+const heading_height = 17
+const section_gap = 10
+const panel_padding = 10.0
 const label_gap = 5.0
 const least_side = 21.0
 const most_side = 36.0
@@ -120,7 +131,7 @@ fn blocks_of(sections: [Section], column_width: F64) -> List<Block> {
         block.lines.push(Line {
           text: section.heading,
           x: 0.0,
-          y: F64(heading_height - 6),
+          y: body_size,
           size: 12.0,
           style: :heading,
         })
@@ -134,7 +145,7 @@ fn blocks_of(sections: [Section], column_width: F64) -> List<Block> {
         block.height += line_height
       }
 
-      block.height += item_gap
+      block.height += if at == section.items.size - 1 { section_gap } else { item_gap }
       blocks.push(block)
     }
   }
@@ -170,15 +181,25 @@ fn Page.columns_of(self, content: Content) -> Block {
 fn arranged_at(content: Content, paper: Paper, zoom: F64) -> Page? {
   var page = Page { paper, zoom }
   title_end = page.add_centered(content.title, title_size, :title, page.left())
-  grid_top = page.add_centered(content.subtitle, body_size, :subtitle, title_end) + gutter
+  panel_top = page.add_centered(content.subtitle, body_size, :subtitle, title_end) + panel_padding
   columns = page.columns_of(content)
-  grid_room = page.height() - page.left() - F64(columns.height) - gutter - grid_top
+  room_height =
+    page.height() - page.left() - F64(columns.height) - gutter - panel_top - 2.0 * panel_padding
+  room_width = page.inner_width() - 2.0 * panel_padding
   rows = F64(content.frame.height())
-  side = min(most_side, min(grid_room / rows, page.inner_width() / F64(content.frame.width())))
+  side = min(most_side, min(room_height / rows, room_width / F64(content.frame.width())))
   if side < least_side { return none }
 
-  page.add_grid(content, grid_top, side)
-  columns_top = grid_top + side * rows + gutter
+  panel_height = side * rows + 2.0 * panel_padding
+  page.panel = Panel {
+    x: page.left(),
+    y: panel_top,
+    width: page.inner_width(),
+    height: panel_height,
+  }
+
+  page.add_grid(content, panel_top + panel_padding, side)
+  columns_top = panel_top + panel_height + gutter
   for line in columns.lines { page.lines.push(Line { ..line, y: columns_top + line.y }) }
   page
 }

@@ -54,5 +54,6 @@ test "thirty answers make a compact grid with plenty of crossings" {
   frame = puzzle.grid.frame()
   expect puzzle.left_out.is_empty()
   expect frame.width() * frame.height() <= 400
+  expect frame.width() >= frame.height()
   expect puzzle.crossing_count() >= 33
 }

@@ -20,13 +20,18 @@ fn across_and_down(puzzle: Puzzle, text_of: fn(Entry) -> Text) -> List<Section> 
   })
 }
 
+// The lengths aren't split, or left on a line by themselves.
+fn clue_of(entry: Entry) -> Text {
+  entry.answer.clue + " {entry.answer.enumeration()}".replace(" ", "\u{a0}")
+}
+
 pub fn crossword(puzzle: Puzzle, title: Str) -> Content {
   Content {
     title,
     subtitle: "",
     frame: puzzle.grid.frame(),
     tiles: numbered_tiles(puzzle),
-    sections: across_and_down(puzzle, entry => "{entry.answer.clue} {entry.answer.enumeration()}"),
+    sections: across_and_down(puzzle, clue_of),
     least_column_width: clue_column_width,
   }
 }

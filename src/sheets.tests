@@ -17,7 +17,8 @@ fn listing(content: Content) -> List<Text> {
 
 test "a crossword has numbers and clues, and gives no letter away" {
   content = crossword(sample(), "Title")
-  expect listing(content) == ["Across|1|Doze (3, 3)", "Down|1|Ride (3)", "Down|2|Writer (3)"]
+  expect listing(content)
+    == ["Across|1|Doze\u{a0}(3,\u{a0}3)", "Down|1|Ride\u{a0}(3)", "Down|2|Writer\u{a0}(3)"]
   expect content.tiles.size == 10 and content.tiles.all(tile => tile.letter is none)
   expect content.tiles.filter(tile => tile.number is not none) == [
     Tile { square: Square { row: 0, column: 0 }, number: 1 },

@@ -1,9 +1,10 @@
 // Writes a page as SVG.
 import markup
-import ./page { Cell, Line, Page, Style }
+import ./page { Cell, Line, Page, Panel, Style }
 import ./typeset
 
 const ink = "#1c2430"
+const tint = "#dde8f0"
 const accent = "#1d5c86"
 
 table color_of(style: Style) -> Str {
@@ -18,6 +19,12 @@ fn weight_of(style: Style) -> Str {
 }
 
 fn points(length: F64) -> Text { length.to_fixed(2) }
+
+fn panel_element(panel: Panel) -> Html {
+  """
+    <rect x="{points(panel.x)}" y="{points(panel.y)}" width="{points(panel.width)}" height="{points(panel.height)}" rx="8" fill="{tint}"/>
+    """
+}
 
 fn cell_element(cell: Cell) -> Html {
   """
@@ -36,11 +43,13 @@ fn line_element(line: Line) -> Html {
 pub fn document(page: Page) -> Text {
   width = points(page.width())
   height = points(page.height())
+  panel: Html = if page.panel is some(shown) { panel_element(shown) } else { "" }
   cells = page.cells.map(cell_element)
   lines = page.lines.map(line_element)
   image: Html = """
     <svg xmlns="http://www.w3.org/2000/svg" width="{points(page.paper.width)}pt" height="{points(page.paper.height)}pt" viewBox="0 0 {width} {height}" font-family="{typeset.font_family}">
     <rect width="{width}" height="{height}" fill="white"/>
+    {panel}
     <g stroke="{ink}" stroke-width="1">
     {cells}</g>
     {lines}</svg>

@@ -18,6 +18,7 @@ const ascii_widths: [Int; 95] = [
 // Beyond ASCII these are guesses, which lean wide so that a line breaks early and not late.
 fn character_width(character: Char) -> Int {
   if character is ' '..='~' { return ascii_widths[Int(character) - Int(' ')] }
+  if character == '\u{a0}' { return ascii_widths[0] }
   if character is '‘' | '’' | '“' | '”' { return 333 }
   match unicode.char_width(character) {
     0 => 60  // An accent can widen its letter.
