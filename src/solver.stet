@@ -1,0 +1,169 @@
+// Finds out whether a fill-in has any solution besides its key.
+//
+// Slots and words have the same numbers: in the key, slot 3 holds word 3. A fill is a list of the
+// word in each slot.
+
+// A slot's letter number `at` is also the letter number `other_at` of another slot.
+pub data Crossing { at: Size, other: Size, other_at: Size }
+
+// `crossings` has a list for each slot.
+pub data Board { words: List<List<Char>>, crossings: List<List<Crossing>> }
+
+// The words that each slot might still hold.
+pub type Candidates = List<List<Size>>
+
+// `undecided` means that the search ran out of effort.
+pub type Verdict = only_the_key | rival(List<Size>) | undecided
+
+// Reports whether no word is used twice, and the words agree wherever they cross.
+pub spec fn Board.accepts(self, fill: [Size]) -> Bool {
+  fill.size == @words.size
+    and @crossings.size == @words.size
+    and (every word in fill { word < @words.size })
+    and (every slot, word in fill {
+      every other, other_word in fill { slot == other or word != other_word }
+    })
+    and (every slot, word in fill {
+      every crossing in @crossings[slot] {
+        crossing.other < fill.size
+          and @words[word].get(crossing.at) == @words[fill[crossing.other]].get(crossing.other_at)
+      }
+    })
+}
+
+pub spec fn allows(candidates: Candidates, fill: [Size]) -> Bool {
+  candidates.size == fill.size and every slot, word in fill { candidates[slot].has(word) }
+}
+
+pub spec fn is_key(fill: [Size]) -> Bool {
+  every slot, word in fill { word == slot }
+}
+
+// Reports whether `after` still allows every solution that `before` did.
+spec fn Board.loses_none(self, before: Candidates, after: Candidates) -> Bool {
+  every fill: List<Size> {
+    if @accepts(fill) and allows(before, fill) { allows(after, fill) }
+  }
+}
+
+// Drops the crossing slot's words that agree with none of this slot's. Returns whether it dropped
+// any.
+fn Board.narrow_crossing(
+  self,
+  edit candidates: Candidates,
+  slot: Size,
+  crossing: Crossing,
+) -> Bool {
+  proved require slot < @crossings.size and @crossings[slot].has(crossing)
+  claim @loses_none(old candidates, candidates)
+
+  var letters = List<Char>()
+  for at, word in candidates[slot] {
+    invariant every seen in candidates[slot][..at] {
+      @words.get(seen)?.get(crossing.at) is some(letter) and letters.has(letter)
+    }
+
+    letters.push_unique(@words[word][crossing.at])
+  }
+
+  count = candidates[crossing.other].size
+  candidates[crossing.other].retain(word => letters.has(@words[word][crossing.other_at]))
+  candidates[crossing.other].size < count
+}
+
+// Drops what can't be in any solution, starting from the slots that have `changed`. Returns false
+// if that leaves a slot with no word.
+fn Board.narrow(
+  self,
+  edit candidates: Candidates,
+  take changed: List<Size>,
+  edit effort: Int,
+) -> Bool {
+  claim @loses_none(old candidates, candidates)
+  claim if not result { candidates.any(words => words.is_empty()) }
+
+  while changed.pop() is some(slot) {
+    invariant @loses_none(old candidates, candidates)
+
+    if candidates[slot].is_empty() { return false }
+    for crossing in @crossings[slot] {
+      invariant @loses_none(old candidates, candidates)
+
+      effort -= candidates[slot].size + candidates[crossing.other].size
+      if @narrow_crossing(edit candidates, slot, crossing) { changed.push_unique(crossing.other) }
+    }
+
+    [settled] = candidates[slot] else continue
+    for other in 0..candidates.size {
+      invariant @loses_none(old candidates, candidates)
+      invariant slot < candidates.size and candidates[slot] == [settled]
+
+      if other == slot or @words[other].size != @words[slot].size { continue }
+      effort -= candidates[other].size
+      if candidates[other].has(settled) {
+        candidates[other].retain(word => word != settled)
+        changed.push_unique(other)
+      }
+    }
+  }
+
+  true
+}
+
+// Returns the slot with the fewest words, among those that still have a choice.
+fn tightest_slot(candidates: Candidates) -> Size? {
+  claim if result is none {
+    every words in candidates { words.size <= 1 }
+  }
+
+  slot = try candidates.find_min_by(words => (words.size <= 1, words.size))
+  if candidates[slot].size <= 1 { none } else { slot }
+}
+
+fn Board.search(self, take candidates: Candidates, changed: [Size], edit effort: Int) -> Verdict {
+  claim if result is :only_the_key {
+    every fill: List<Size> {
+      if @accepts(fill) and allows(old candidates, fill) { is_key(fill) }
+    }
+  }
+
+  if not @narrow(edit candidates, changed, edit effort) { return :only_the_key }
+  slot = tightest_slot(candidates) else {
+    fill = candidates.map(words => words[0])
+    for at, word in fill {
+      if word != at { return :rival(fill) }
+    }
+
+    return :only_the_key
+  }
+
+  for at, word in candidates[slot] {
+    invariant every fill: List<Size> {
+      if @accepts(fill) and allows(candidates, fill) and candidates[slot][..at].has(fill[slot]) {
+        is_key(fill)
+      }
+    }
+
+    effort -= candidates.sum(words => words.size)
+    if effort < 0 { return :undecided }
+    var guess = copy candidates
+    guess[slot] = [word]
+    verdict = @search(guess, [slot], edit effort)
+    if verdict is not :only_the_key { return verdict }
+  }
+
+  :only_the_key
+}
+
+// Each slot's candidates have to be as long as its own word. `effort` is about how many words the
+// search may look at, but it always decides a board that needs no guess.
+pub fn Board.solve(self, take candidates: Candidates, effort: Int) -> Verdict {
+  claim if result is :only_the_key {
+    every fill: List<Size> {
+      if @accepts(fill) and allows(old candidates, fill) { is_key(fill) }
+    }
+  }
+
+  var remaining = effort
+  @search(candidates, List.filled_by(@words.size, slot => Size(slot)), edit remaining)
+}
