@@ -155,6 +155,15 @@ fn Board.search(self, take candidates: Candidates, changed: [Size], edit effort:
   :only_the_key
 }
 
+fn Board.slots(self) -> List<Size> { List.filled_by(@words.size, slot => Size(slot)) }
+
+// Returns the candidates that can't be ruled out without a guess.
+pub fn Board.narrowed(self, take candidates: Candidates) -> Candidates {
+  var effort = 0
+  _ = @narrow(edit candidates, @slots(), edit effort)
+  candidates
+}
+
 // Each slot's candidates have to be as long as its own word. `effort` is about how many words the
 // search may look at, but it always decides a board that needs no guess.
 pub fn Board.solve(self, take candidates: Candidates, effort: Int) -> Verdict {
@@ -165,5 +174,5 @@ pub fn Board.solve(self, take candidates: Candidates, effort: Int) -> Verdict {
   }
 
   var remaining = effort
-  @search(candidates, List.filled_by(@words.size, slot => Size(slot)), edit remaining)
+  @search(candidates, @slots(), edit remaining)
 }

@@ -1,0 +1,198 @@
+// Chooses the starter letters that give a fill-in exactly one solution.
+import ./grid { Square }
+import ./puzzle { Entry, Puzzle }
+import ./solver { Board, Candidates, Crossing, Verdict, is_key }
+
+pub type Starters = Map<Square, Char>
+
+pub type FillIn {
+  pub readonly puzzle: Puzzle,
+  pub readonly starters: Starters,
+  pub readonly may_have_spares: Bool,  // Some starter was kept only because a search gave up.
+}
+  // The starters are the key's letters, and no other placing of the words agrees with them.
+  claim every square, letter in @starters { @puzzle.grid.letters.get(square) == letter }
+  claim has_no_rival(@puzzle.entries, @starters)
+
+// Reports whether someone who has `written` these letters has solved the fill-in. They've put the
+// answer of entry `fill[slot]` in the squares of entry `slot`, and used no answer twice.
+spec fn is_solution(
+  entries: [Entry],
+  starters: Starters,
+  fill: [Size],
+  written: Map<Square, Char>,
+) -> Bool {
+  fill.size == entries.size
+    and (every slot, word in fill {
+      word < entries.size and spells(written, entries[slot].squares, entries[word].answer.letters)
+    })
+    and (every slot, word in fill {
+      every other, other_word in fill { slot == other or word != other_word }
+    })
+    and (every square, letter in starters { written.get(square) == letter })
+}
+
+spec fn spells(written: Map<Square, Char>, squares: [Square], letters: [Char]) -> Bool {
+  squares.size == letters.size
+    and every at, square in squares { written.get(square) == letters[at] }
+}
+
+spec fn has_no_rival(entries: [Entry], starters: Starters) -> Bool {
+  every fill: List<Size> {
+    every written: Map<Square, Char> {
+      if is_solution(entries, starters, fill, written) { is_key(fill) }
+    }
+  }
+}
+
+pub proof fn the_key_is_a_solution(fill_in: FillIn, key: [Size]) {
+  require key.size == fill_in.puzzle.entries.size and is_key(key)
+  claim is_solution(fill_in.puzzle.entries, fill_in.starters, key, fill_in.puzzle.grid.letters)
+}
+
+// Reports whether each of the board's crossings is a square that the two entries really share.
+spec fn are_shared(crossings: [List<Crossing>], entries: [Entry]) -> Bool {
+  crossings.size == entries.size and every slot, entry in entries {
+    every crossing in crossings[slot] {
+      crossing.at < entry.squares.size
+        and crossing.other < entries.size
+        and entries[crossing.other].squares.get(crossing.other_at) == entry.squares[crossing.at]
+    }
+  }
+}
+
+spec fn is_board_of(board: Board, entries: [Entry]) -> Bool {
+  board.words.size == entries.size
+    and (every slot, entry in entries { board.words[slot] == entry.answer.letters })
+    and are_shared(board.crossings, entries)
+}
+
+fn board_of(entries: [Entry]) -> Board {
+  claim is_board_of(result, entries)
+
+  var crossings = List.filled(entries.size, List<Crossing>())
+  var first_uses = Map<Square, (Size, Size)>()
+  for slot, entry in entries {
+    invariant are_shared(crossings, entries)
+    invariant every square, use in first_uses { entries.get(use.0)?.squares.get(use.1) == square }
+
+    for at, square in entry.squares {
+      invariant are_shared(crossings, entries)
+      invariant every used, use in first_uses { entries.get(use.0)?.squares.get(use.1) == used }
+
+      if first_uses.get(square) is some((other, other_at)) {
+        crossings[slot].push(Crossing { at, other, other_at })
+        crossings[other].push(Crossing { at: other_at, other: slot, other_at: at })
+      } else {
+        first_uses[square] = (slot, at)
+      }
+    }
+  }
+
+  Board { words: entries.map(entry => entry.answer.letters), crossings }
+}
+
+// Returns the words that are the right length for a slot, and agree with its starters.
+fn candidates_for(slot: Size, entries: [Entry], starters: Starters) -> List<Size> {
+  claim every word, entry in entries {
+    if fits(entry.answer.letters, entries[slot].squares, starters) { result.has(word) }
+  }
+
+  shown = entries[slot].squares.map(square => starters.get(square).map(letter => letter))
+  var words = List<Size>()
+  for word, entry in entries {
+    invariant every earlier in 0..word {
+      if fits(entries[earlier].answer.letters, entries[slot].squares, starters) {
+        words.has(earlier)
+      }
+    }
+
+    // With the key's word first, a rival that's much like the key is found early.
+    if agrees(entry.answer.letters, shown) {
+      words.insert(if word == slot { 0 } else { words.size }, word)
+    }
+  }
+
+  words
+}
+
+spec fn fits(letters: [Char], squares: [Square], starters: Starters) -> Bool {
+  letters.size == squares.size and every at, square in squares {
+    not starters.has(square) or starters.get(square) == letters[at]
+  }
+}
+
+fn agrees(letters: [Char], shown: [Char?]) -> Bool {
+  if letters.size != shown.size { return false }
+  for at, letter in letters {
+    if shown[at] is some(starter) and starter != letter { return false }
+  }
+
+  true
+}
+
+fn candidates_of(entries: [Entry], starters: Starters) -> Candidates {
+  List.filled_by(entries.size, slot => candidates_for(slot, entries, starters))
+}
+
+fn judge(board: Board, entries: [Entry], starters: Starters, effort: Int) -> Verdict {
+  proved require is_board_of(board, entries)
+  claim if result is :only_the_key { has_no_rival(entries, starters) }
+
+  board.solve(candidates_of(entries, starters), effort)
+}
+
+// Returns the square whose letter would rule out the most candidates. If there's a rival, it's a
+// square that the rival gets wrong.
+fn most_telling(board: Board, entries: [Entry], starters: Starters, verdict: Verdict) -> Square {
+  var ruled_out = Map<Square, Int>()
+  for slot, words in board.narrowed(candidates_of(entries, starters)) {
+    for at, letter in board.words[slot] {
+      if verdict is :rival(fill) and board.words[fill[slot]][at] == letter { continue }
+      count = words.count(word => board.words[word][at] != letter)
+      if count > 0 {
+        ruled_out.get_or_insert(entries[slot].squares[at], 0) += count
+      }
+    }
+  }
+
+  squares = ruled_out.keys()
+  squares.max_by(square => ruled_out[square]) else panic("an unsettled slot has a wrong candidate")
+}
+
+// It's enough to settle a party's list many times over, and takes a fraction of a second.
+pub const default_effort = 20_000_000
+
+// Reveals letters until only the key fits, and then takes back each one that isn't needed. `effort`
+// limits each search for a rival. One that gives up counts as having found one.
+pub fn FillIn.of(take puzzle: Puzzle, effort: Int = default_effort) -> FillIn {
+  claim identical(result.puzzle, old puzzle)
+
+  entries = puzzle.entries
+  board = board_of(entries)
+  var starters = Starters()
+  loop {
+    invariant every square, letter in starters { puzzle.grid.letters.get(square) == letter }
+
+    verdict = judge(board, entries, starters, effort)
+    if verdict is :only_the_key { break }
+    square = most_telling(board, entries, starters, verdict)
+    starters[square] = puzzle.grid.letters[square]
+  }
+
+  var may_have_spares = false
+  for revealed in starters.keys() {
+    invariant every square, letter in starters { puzzle.grid.letters.get(square) == letter }
+    invariant has_no_rival(entries, starters)
+
+    var fewer = copy starters
+    _ = fewer.swap_remove(revealed)
+    match judge(board, entries, fewer, effort) {
+      :only_the_key => starters = fewer
+      :rival(_) => {}
+      :undecided => may_have_spares = true
+    }
+  }
+
+  FillIn { puzzle, starters, may_have_spares }
+}

@@ -1,0 +1,69 @@
+import ./samples { ShortWord, drawn, generated, listed, party }
+import ./search
+
+// Counts the solutions as a patient person would, by trying each unused word in each slot in turn.
+fn count_solutions(slots: [List<Square>], words: [List<Char>], written: Map<Square, Char>) -> Int {
+  squares = slots.first() else return 1
+  var count = 0
+  for index, word in words {
+    if word.size != squares.size { continue }
+    var next = copy written, is_clash = false
+    for at, square in squares {
+      if next.get_or_insert(square, word[at]) != word[at] { is_clash = true }
+    }
+
+    if not is_clash {
+      count += count_solutions(slots[1..], words[..index] + words[index + 1..], next)
+    }
+  }
+
+  count
+}
+
+fn solutions(puzzle: Puzzle, starters: Starters) -> Int {
+  slots = puzzle.entries.map(entry => entry.squares)
+  count_solutions(slots, puzzle.entries.map(entry => entry.answer.letters), starters)
+}
+
+fn expect_just_enough(fill_in: FillIn) {
+  expect solutions(fill_in.puzzle, fill_in.starters) == 1
+  expect not fill_in.may_have_spares
+  for square, _ in fill_in.starters {
+    var fewer = copy fill_in.starters
+    _ = fewer.swap_remove(square)
+    expect solutions(fill_in.puzzle, fewer) > 1
+  }
+}
+
+test "there's one solution, and every starter is needed" (
+  first: ShortWord,
+  rest: List<ShortWord>,
+  seed: Int,
+) {
+  expect_just_enough(FillIn.of(search.interlock(generated(first, rest, 10), seed, 1)))
+}
+
+test "so it is when all the words are alike" {
+  words = listed("aaa aab aba abb baa bab bba bbb abc cab cba bca")
+  expect_just_enough(FillIn.of(search.interlock(words, each(0..10), 40)))
+}
+
+test "so it is for thirty answers" {
+  expect_just_enough(FillIn.of(search.interlock(party(), each(1..=3), 40)))
+}
+
+test "a grid that settles itself gets no starter" {
+  puzzle = Puzzle.of(drawn(["CAKE", "A..E", "T..L"]), listed("cake cat eel"))
+  expect FillIn.of(puzzle).starters.is_empty()
+}
+
+test "a grid that reads the same turned over gets one" {
+  puzzle = Puzzle.of(drawn(["CART", "R..A", "A..N", "BULK"]), listed("cart crab bulk tank"))
+  expect FillIn.of(puzzle).starters.size == 1
+}
+
+test "a search that gives up still leaves one solution" (first: ShortWord, rest: List<ShortWord>) {
+  fill_in = FillIn.of(search.interlock(generated(first, rest, 10), 1, 1), effort: 0)
+  expect solutions(fill_in.puzzle, fill_in.starters) == 1
+  expect fill_in.may_have_spares == not fill_in.starters.is_empty()
+}
