@@ -2,8 +2,9 @@
 import cli
 import io
 import system
-import ./answers { Answer }
-import ./page { Page, Paper }
+import ./answers { Answer, Clues }
+import ./fill_in { FillIn }
+import ./page { Content, Page, Paper }
 import ./puzzle { Puzzle }
 import ./search
 import ./sheets
@@ -14,6 +15,7 @@ import ./svg
 data Options {
   list: cli.FileOrDash,       // the answers and clues, or - for standard input
   out: cli.File?,             // save puzzle.svg and key.svg in this folder
+  fill_in: Bool,              // list the words in place of clues, which LIST may then leave out
   title: Text = "Crossword",  // the heading of both sheets
   paper: Paper = :letter,     // the size of the sheets
   seed: Int = 1,              // another number gives another grid
@@ -32,10 +34,10 @@ Options is cli.Cli {
 // The ways that a run can fail. Each holds the message for the user.
 type Failure = bad_list(Text) | read_failed(Text) | write_failed(Text)
 
-fn read_answers(list: Path?) -> List<Answer> {
+fn read_answers(list: Path?, clues: Clues) -> List<Answer> {
   bytes = io.reader_or_stdin(list).read_all() catch e { fail Failure.read_failed("{e}") }
   text = bytes.utf8() else fail Failure.bad_list("the list isn't UTF-8 text")
-  supplied = answers.parse(text, :required) catch e {
+  supplied = answers.parse(text, clues) catch e {
     fail Failure.bad_list("line {e.line_number}: {e.mistake.message()}")
   }
 
@@ -53,6 +55,17 @@ fn summary(puzzle: Puzzle) -> Text {
   text
 }
 
+fn starter_summary(made: FillIn) -> Text {
+  count = made.starters.size.with_noun("starter letter", "starter letters")
+  doubt = if made.may_have_spares {
+    " Fewer might do, but the search for them gave up."
+  } else {
+    ""
+  }
+
+  "The fill-in has one solution, with {count}.{doubt}\n"
+}
+
 // An old key is removed first and the new one is saved last. So a run that stops partway never
 // leaves a puzzle beside the key to a different one.
 fn save(folder: Path, puzzle_page: Page, key_page: Page) {
@@ -67,9 +80,9 @@ fn save(folder: Path, puzzle_page: Page, key_page: Page) {
 const most_legible_zoom = 1.43
 
 // Returns what to tell the user.
-fn save_sheets(puzzle: Puzzle, options: Options, folder: Path) -> Text {
-  puzzle_page = page.arrange(sheets.crossword(puzzle, options.title), options.paper)
-  key_page = page.arrange(sheets.key(puzzle, options.title), options.paper)
+fn save_sheets(sheet: Content, key: Content, options: Options, folder: Path) -> Text {
+  puzzle_page = page.arrange(sheet, options.paper)
+  key_page = page.arrange(key, options.paper)
   save(folder, puzzle_page, key_page) catch e { fail Failure.write_failed("{e}") }
   var message = "Saved puzzle.svg and key.svg."
   if puzzle_page.zoom > most_legible_zoom {
@@ -80,16 +93,25 @@ fn save_sheets(puzzle: Puzzle, options: Options, folder: Path) -> Text {
 }
 
 fn run(options: Options) {
-  supplied = read_answers(options.list.path())
+  supplied = read_answers(options.list.path(), if options.fill_in { :optional } else { :required })
   tries = options.tries else search.default_tries(supplied)
   puzzle = search.interlock(supplied, options.seed, tries)
-  ending = match options.out {
-    some(folder) => save_sheets(puzzle, options, folder.path())
+  var report = summary(puzzle)
+  sheet = if options.fill_in {
+    made = FillIn.of(puzzle)
+    report += starter_summary(made)
+    sheets.fill_in(made, options.title)
+  } else {
+    sheets.crossword(puzzle, options.title)
+  }
+
+  report += match options.out {
+    some(folder) => save_sheets(sheet, sheets.key(puzzle, options.title), options, folder.path())
     none => "To save it as SVG, add --out FOLDER."
   }
 
   // Printing comes last, since a closed pipe ends the program.
-  Console.print(summary(puzzle) + ending)
+  Console.print(report)
 }
 
 fn report_error(exit_code: u8, message: Str) -> u8 {

@@ -69,3 +69,14 @@ test "two runs that save to one folder take turns" with scenarios {
     check_concurrent("list -o sheets --tries 1 --title One", "list -o sheets --tries 1 --title Two")
   })
 }
+
+test "a fill-in needs no clues" with scenarios {
+  with_tool(() => {
+    outcome = run_command("- --fill-in -o sheets --tries 40", input: "cat\ncow")
+    expect outcome.exit_code == 0
+    expect outcome.stdout.contains("The fill-in has one solution, with 1 starter letter.\n")
+    expect saved("puzzle.svg").count("class=\"letter\"") == 1
+    expect saved("puzzle.svg").contains(">COW<") and not saved("puzzle.svg").contains("number")
+    expect saved("key.svg").count("class=\"letter\"") == 5
+  })
+}

@@ -8,7 +8,12 @@ pub table Paper | width: F64 | height: F64 {
 }
 
 // What's shown in one square of the grid.
-pub data Tile { square: Square, number: Int? = none, letter: Char? = none }
+pub data Tile {
+  square: Square,
+  number: Int? = none,
+  letter: Char? = none,
+  is_starter: Bool = false,
+}
 
 pub data Item { label: Text = "", text: Text }
 pub data Section { heading: Text, items: List<Item> }
@@ -28,7 +33,7 @@ pub type Anchor = start | middle | end
 // One line of text, with its baseline at `y`.
 pub data Line { text: Text, x: F64, y: F64, size: F64, style: Style, anchor: Anchor = :start }
 
-pub data Cell { x: F64, y: F64, side: F64 }
+pub data Cell { x: F64, y: F64, side: F64, is_starter: Bool }
 
 // A tint behind the grid. Without it, a gap with words all around would look like a square to fill.
 pub data Panel { x: F64, y: F64, width: F64, height: F64 }
@@ -85,7 +90,7 @@ fn Page.add_grid(edit self, content: Content, top: F64, side: F64) {
   for tile in content.tiles {
     x = left + side * F64(tile.square.column - content.frame.top_left.column)
     y = top + side * F64(tile.square.row - content.frame.top_left.row)
-    @cells.push(Cell { x, y, side })
+    @cells.push(Cell { x, y, side, is_starter: tile.is_starter })
     if tile.number is some(number) {
       @lines.push(Line {
         text: "{number}",
@@ -109,6 +114,9 @@ fn Page.add_grid(edit self, content: Content, top: F64, side: F64) {
     }
   }
 }
+
+// Returns a column width at which this text stays on one line, with a point to spare for rounding.
+pub fn column_width_for(text: Str) -> F64 { typeset.width_of(text, body_size) + 1.0 }
 
 // An item's lines, which stay in one column. A section's first item keeps its heading with it.
 data Block { lines: List<Line> = [], height: Size = 0 }

@@ -1,5 +1,5 @@
 import ./answers
-import ./samples { drawn }
+import ./samples { drawn, listed }
 
 fn sample() -> Puzzle {
   supplied = answers.parse("Car: Ride\nCat nap: Doze\nPen: Writer\nZoo: Park", :required) catch _ {
@@ -30,4 +30,23 @@ test "a key has every letter, and names what was left out" {
   content = key(sample(), "Title")
   expect content.tiles.filter_map(tile => tile.letter) == "CATNAPAERN".char_list()
   expect listing(content) == ["Across|1|Cat nap", "Down|1|Car", "Down|2|Pen", "Couldn't place||Zoo"]
+}
+
+test "a fill-in lists the placed words by length, and shows only its starters" {
+  grid = drawn(["CART.", "R..A.", "A..N.", "BULKY"])
+  plain = fill_in(FillIn.of(Puzzle.of(grid, listed("tank bulky crab zoo cart"))), "Title")
+  expect listing(plain)
+    == ["4 letters||CART", "4 letters||CRAB", "4 letters||TANK", "5 letters||BULKY"]
+  expect plain.tiles.size == 13 and plain.tiles.all(tile => tile == Tile { square: tile.square })
+
+  made = FillIn.of(Puzzle.of(drawn(["CAT", "O..", "W.."]), listed("cat cow")))
+  shown = fill_in(made, "Title").tiles.filter(tile => tile.letter is not none)
+  expect shown.size == 1 and shown[0].is_starter
+  expect shown[0].letter == made.starters.get(shown[0].square)
+}
+
+test "a fill-in's longest word stays on one line" {
+  word = "W".repeat(each(5, 12, 30, 80))
+  made = FillIn.of(Puzzle.of(drawn([word]), listed(word)))
+  expect page.arrange(fill_in(made, "Title"), :letter).lines.any(line => line.text == word)
 }

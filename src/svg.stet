@@ -5,6 +5,7 @@ import ./typeset
 
 const ink = "#1c2430"
 const tint = "#dde8f0"
+const highlight = "#ffe9a8"
 const accent = "#1d5c86"
 
 table color_of(style: Style) -> Str {
@@ -27,8 +28,9 @@ fn panel_element(panel: Panel) -> Html {
 }
 
 fn cell_element(cell: Cell) -> Html {
+  fill = if cell.is_starter { highlight } else { "white" }
   """
-    <rect x="{points(cell.x)}" y="{points(cell.y)}" width="{points(cell.side)}" height="{points(cell.side)}" fill="white"/>
+    <rect x="{points(cell.x)}" y="{points(cell.y)}" width="{points(cell.side)}" height="{points(cell.side)}" fill="{fill}"/>
 
     """
 }
