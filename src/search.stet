@@ -19,10 +19,21 @@ const most_removed = 6
 // At first, a search often accepts a layout that scores this much worse. By its end it never does.
 const first_temperature = 25.0
 
-// A try takes longer for a longer list, so that gets fewer.
+// Returns as many tries as take a few seconds. Each one rewrites every letter, and then tests each
+// place where a word that it took out could cross, so long or repetitive answers get fewer.
 pub fn default_tries(answers: [Answer]) -> Tries {
-  letter_count = answers.sum(answer => answer.letters.size)
-  (30_000_000 / max(letter_count, 1)).clamp(1, 160_000)
+  require not answers.is_empty()
+
+  var counts = Map<Char, Int>()
+  for answer in answers {
+    for letter in answer.letters { counts.increment(letter) }
+  }
+
+  letter_count = F64(counts.values().sum())
+  mean_length = letter_count / F64(answers.size)
+  places_for_a_word = counts.values().sum(count => F64(count).powi(2)) / F64(answers.size)
+  cost = letter_count + places_for_a_word * mean_length / 3.0
+  (60_000_000.0 / cost).to_int_clamped(1, 160_000)
 }
 
 fn grown_from(answers: [Answer], word: Size, edit rng: random.Rng) -> Layout {

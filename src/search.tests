@@ -57,3 +57,8 @@ test "thirty answers make a compact grid with plenty of crossings" {
   expect frame.width() >= frame.height()
   expect puzzle.crossing_count() >= 33
 }
+
+test "answers that could cross in a great many places get fewer tries" {
+  expect default_tries(party()) == 160_000
+  expect default_tries(listed("{"a".repeat(500)} {"a".repeat(501)}")) < 100
+}
