@@ -70,13 +70,22 @@ fn parse_line(line: Str, clues: Clues) -> Answer {
   Answer { typed, letters, clue }
 }
 
+// Some spreadsheets end their lines with a carriage return alone.
+fn lines_of(list: Str) -> List<Text> {
+  text = list.trim_prefix("\u{feff}").replace("\r\n", "\n").replace("\r", "\n")
+  text.lines().map(line => "{line}")
+}
+
+// It takes a space after the #, so that an answer such as "#1 fan" isn't skipped without a word.
+fn is_comment(line: Str) -> Bool { line == "#" or line.starts_with("# ") }
+
 // Returns the list's answers in order, or fails at its first mistake.
 pub fn parse(list: Str, clues: Clues) -> List<Answer> {
   var answers = List<Answer>(), line_numbers = Map<List<Char>, Int>()
-  for index, untrimmed in list.trim_prefix("\u{feff}").lines() {
+  for index, untrimmed in lines_of(list) {
     line = unicode.trim(untrimmed)
     line_number = index + 1
-    if line.is_empty() or line.starts_with("#") { continue }
+    if line.is_empty() or is_comment(line) { continue }
     answer = parse_line(line, clues) catch mistake { fail BadLine { line_number, mistake } }
     if line_numbers.get(answer.letters) is some(earlier) {
       fail BadLine { line_number, mistake: :repeats_line(earlier) }

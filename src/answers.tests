@@ -15,6 +15,14 @@ test "blank lines, comments and a byte-order mark are skipped" {
   expect spellings("\u{feff}# Party\n\ncake\n \ntea") == ["CAKE", "TEA"]
 }
 
+test "no answer is lost to a line ending or taken for a comment" {
+  expect spellings("cake: One\rtea: Two\r\ncat: Three") == ["CAKE", "TEA", "CAT"]
+  expect parse("tea: One\r\n#1 fan: Two", :required) fails BadLine {
+    line_number: 2,
+    mistake: :unfit_character('#'),
+  }
+}
+
 test "spaces and punctuation get no square" {
   expect spellings("St. John’s\nnine-to-five\nR2-D2") == ["STJOHNS", "NINETOFIVE", "R2D2"]
 }
