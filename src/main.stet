@@ -48,7 +48,7 @@ fn read_answers(list: Path?, clues: Clues) -> List<Answer> {
 fn summary(puzzle: Puzzle) -> Text {
   frame = puzzle.grid.frame()
   var text = "{puzzle.grid.picture()}\n"
-  text += "Placed {puzzle.entries.size} of {puzzle.supplied.size.with_noun("answer", "answers")}"
+  text += "Placed {puzzle.entries.size.with_commas()} of {puzzle.supplied.size.with_noun("answer", "answers")}"
   text += " in {frame.width()} by {frame.height()} squares,"
   text += " with {puzzle.crossing_count().with_noun("crossing", "crossings")}.\n"
   for answer in puzzle.left_out { text += "Couldn't place: {answer.typed}\n" }
