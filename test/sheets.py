@@ -1,0 +1,118 @@
+#!/usr/bin/env python3
+"""Runs the built program, $PROGRAM, and checks the rules on nothing but the SVG that it saves."""
+import os
+import random
+import subprocess
+import xml.etree.ElementTree as tree
+
+SVG = "{http://www.w3.org/2000/svg}"
+STEPS = {"Across": (0, 1), "Down": (1, 0)}
+
+
+class Sheet:
+    def __init__(self, path):
+        root = tree.parse(path).getroot()
+        cells = [(float(cell.get("y")), float(cell.get("x"))) for cell in root.find(SVG + "g")]
+        top, left = (min(axis) for axis in zip(*cells))
+        side = float(root.find(SVG + "g")[0].get("width"))
+        self.squares = {(round((y - top) / side), round((x - left) / side)) for y, x in cells}
+        self.numbers, self.letters, self.sections = {}, {}, {}
+        for text in root.iter(SVG + "text"):
+            style = text.get("class")
+            square = ((float(text.get("y")) - top) // side, (float(text.get("x")) - left) // side)
+            if style == "number":
+                self.numbers[square] = int(text.text)
+            elif style == "letter":
+                self.letters[square] = text.text
+            elif style == "heading":
+                section = self.sections[text.text] = {}
+                label = None
+            elif style == "label":
+                label = int(text.text)
+            elif style == "body":
+                section.setdefault(label, []).append(text.text)
+
+    def runs(self):
+        for heading, (down, across) in STEPS.items():
+            for row, column in sorted(self.squares):
+                run = []
+                while (square := (row + down * len(run), column + across * len(run))) in self.squares:
+                    run.append(square)
+                if len(run) >= 2 and (row - down, column - across) not in self.squares:
+                    yield heading, run
+
+    def is_connected(self):
+        unseen = set(self.squares)
+        pending = [unseen.pop()]
+        while pending:
+            row, column = pending.pop()
+            near = unseen & {(row - 1, column), (row + 1, column), (row, column - 1), (row, column + 1)}
+            unseen -= near
+            pending += near
+        return not unseen
+
+
+def make(clues, *options):
+    """Returns the puzzle, its key and the word in each run, having checked the key."""
+    lines = "".join(f"{word}: {clue}\n" for word, clue in clues.items())
+    command = [os.environ["PROGRAM"], "-", "--out", "sheets", *options]
+    printed = subprocess.run(command, input=lines, text=True, stdout=subprocess.PIPE, check=True).stdout
+    puzzle, key = Sheet("sheets/puzzle.svg"), Sheet("sheets/key.svg")
+    assert puzzle.squares == key.squares == set(key.letters) and key.is_connected()
+    words = ["".join(key.letters[square] for square in run) for _, run in key.runs()]
+    assert sorted(words + ["77"]) == sorted(clues)
+    assert key.sections["Couldn't place"] == {None: ["77"]} and "Couldn't place: 77\n" in printed
+    return puzzle, key, words
+
+
+def check_crossword(clues):
+    puzzle, key, words = make(clues)
+    starts = sorted({run[0] for _, run in puzzle.runs()})
+    assert puzzle.numbers == key.numbers == {square: at + 1 for at, square in enumerate(starts)}
+    assert not puzzle.letters
+    for (heading, run), word in zip(puzzle.runs(), words):
+        shown = puzzle.sections[heading].pop(puzzle.numbers[run[0]])
+        assert " ".join(shown) == f"{clues[word]}\xa0({len(word)})"
+    assert not any(puzzle.sections.values())
+
+
+def count_solutions(runs, words, written):
+    if not runs:
+        return 1
+
+    def fitting(run):
+        return [word for word in words
+                if len(word) == len(run) and all(written.get(s, c) == c for s, c in zip(run, word))]
+
+    run = min(runs, key=lambda run: len(fitting(run)))
+    rest = [other for other in runs if other != run]
+    return sum(count_solutions(rest, words - {word}, written | dict(zip(run, word))) for word in fitting(run))
+
+
+def check_fill_in(clues):
+    puzzle, key, words = make(clues, "--fill-in")
+    listed = [(heading, word) for heading, section in puzzle.sections.items() for word in section[None]]
+    assert sorted(listed) == sorted((f"{len(word)} letters", word) for word in words)
+    starters = puzzle.letters
+    assert starters.items() <= key.letters.items()
+    runs = [run for _, run in puzzle.runs()]
+    assert count_solutions(runs, set(words), starters) == 1
+    for square in starters:
+        assert count_solutions(runs, set(words), {s: c for s, c in starters.items() if s != square}) > 1
+    return len(starters)
+
+
+def made_up(count, alphabet, lengths):
+    """Returns that many answers with their clues. One of them, 77, can't cross any other."""
+    rng = random.Random(count)
+    clues = {"77": "Left out"}
+    while len(clues) < count:
+        word = "".join(rng.choices(alphabet, k=rng.choice(lengths)))
+        clues[word] = f"Clue <{len(clues)}> " + " ".join(rng.choices(["&", "so", "on", "forth"], k=12))
+    return clues
+
+
+check_crossword(made_up(30, "AAEEEIOUBCDGHLMNPRSST", range(3, 12)))
+check_crossword(made_up(1000, "AAEEEIOUBCDGHLMNPRSST", range(3, 12)))
+assert check_fill_in(made_up(30, "AEIRST", range(4, 7))) == 0  # Its crossings settle it.
+assert check_fill_in(made_up(12, "AET", [4])) > 0
