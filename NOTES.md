@@ -13,7 +13,19 @@
 2. The grid is one connected piece.
 3. Each clue has the number of the square where its answer starts, and the numbers count up from 1
    in reading order.
-4. The fill-in has exactly one solution, and no starter letter that it could do without.
+4. The fill-in has exactly one solution. It has no starter letter that it could do without, unless
+   I'm told that fewer might do.
 5. Each of my answers is either in the grid or named as left out.
 6. Every clue is on the page in full, and no text runs into other text or off the paper.
 7. The key is for the puzzle that's beside it.
+
+## Other rules that a user would notice
+- A square holds one capital letter or digit, in any script. ß becomes SS.
+- A list is refused, with the line, for an answer of one letter, a repeated answer, a missing clue,
+  or a character that can't have a square, such as &, + or an accent that can't join its letter.
+- Placing one more answer always beats a tighter grid. The grid is never taller than it's wide.
+- Each clue ends with the lengths of its answer's words, as in (4, 5).
+- A fill-in has no numbers, and its list has only the words that were placed.
+- The puzzle and the key are one page each. What doesn't fit is shrunk, never cut, and the program
+  says so if the puzzle's text would be under 7 points.
+- Saving replaces any puzzle.svg and key.svg in the folder. If it fails, the old key may be gone.
