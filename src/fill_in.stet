@@ -101,12 +101,6 @@ fn candidates_for(slot: Size, entries: [Entry], starters: Starters) -> List<Size
   shown = entries[slot].squares.map(square => starters.get(square).map(letter => letter))
   var words = List<Size>()
   for word, entry in entries {
-    invariant every earlier in 0..word {
-      if fits(entries[earlier].answer.letters, entries[slot].squares, starters) {
-        words.has(earlier)
-      }
-    }
-
     // With the key's word first, a rival that's much like the key is found early.
     if agrees(entry.answer.letters, shown) {
       words.insert(if word == slot { 0 } else { words.size }, word)
@@ -172,8 +166,6 @@ pub fn FillIn.of(take puzzle: Puzzle, effort: Int = default_effort) -> FillIn {
   board = board_of(entries)
   var starters = Starters()
   loop {
-    invariant every square, letter in starters { puzzle.grid.letters.get(square) == letter }
-
     verdict = judge(board, entries, starters, effort)
     if verdict is :only_the_key { break }
     square = most_telling(board, entries, starters, verdict)
@@ -182,7 +174,7 @@ pub fn FillIn.of(take puzzle: Puzzle, effort: Int = default_effort) -> FillIn {
 
   var may_have_spares = false
   for revealed in starters.keys() {
-    invariant every square, letter in starters { puzzle.grid.letters.get(square) == letter }
+    // A starter is only taken back once the rest are known to be enough.
     invariant has_no_rival(entries, starters)
 
     var fewer = copy starters

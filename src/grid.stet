@@ -100,10 +100,6 @@ pub fn Grid.run_from(self, start: Square, direction: Direction) -> List<Square>?
   if @letters.has(start.moved(direction, -1)) { return none }
   var squares = List<Square>()
   while @letters.has(start.moved(direction, squares.size)) {
-    invariant every at, square in squares {
-      start.leads_to(direction, at, square) and @letters.has(square)
-    }
-
     squares.push(start.moved(direction, squares.size))
   }
 

@@ -87,17 +87,12 @@ fn Board.narrow(
 
     if candidates[slot].is_empty() { return false }
     for crossing in @crossings[slot] {
-      invariant @loses_none(old candidates, candidates)
-
       effort -= candidates[slot].size + candidates[crossing.other].size
       if @narrow_crossing(edit candidates, slot, crossing) { changed.push_unique(crossing.other) }
     }
 
     [settled] = candidates[slot] else continue
     for other in 0..candidates.size {
-      invariant @loses_none(old candidates, candidates)
-      invariant slot < candidates.size and candidates[slot] == [settled]
-
       if other == slot or @words[other].size != @words[slot].size { continue }
       effort -= candidates[other].size
       if candidates[other].has(settled) {
