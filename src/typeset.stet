@@ -1,6 +1,6 @@
 // Measures text, wraps it and deals it into columns. Lengths are in points.
 import unicode
-import extra/ucd/breaks
+import unicode/wrapping
 
 // An SVG doesn't carry its font, so it names ones that all have the widths below.
 pub const font_family = "Helvetica, Arial, Liberation Sans, sans-serif"
@@ -31,11 +31,27 @@ pub fn width_of(text: Str, font_size: F64) -> F64 {
   F64(unicode.nfd(text).char_list().sum(character_width)) * font_size / 1000.0
 }
 
-// A word that's too long for a line is split.
+// Splits a row that's too wide between its characters.
+fn split_to_fit(row: Str, font_size: F64, width: F64) -> List<Text> {
+  var pieces = List<Text>(), piece = ""
+  for character in unicode.graphemes(row) {
+    if not piece.is_empty() and width_of(piece + character, font_size) > width {
+      pieces.push(replace(edit piece, ""))
+    }
+
+    piece += character
+  }
+
+  pieces.push(piece)
+  pieces
+}
+
+// Breaks lines at spaces, and inside any word that's too long for a line.
 pub fn wrap(text: Str, font_size: F64, width: F64) -> List<Text> {
-  breaks
-    .wrap_with_measure(text, width, piece => width_of(piece, font_size))
-    .map(row => row.to_text())
+  rows = wrapping.at_spaces(text, width, word => width_of(word, font_size))
+  rows.flat_map(row => {
+    if width_of(row, font_size) <= width { [row] } else { split_to_fit(row, font_size, width) }
+  })
 }
 
 // Returns a column for each block, in order, starting a new one where `limit` would be passed.

@@ -6,6 +6,7 @@ test "text is measured by its letters" {
 test "a line breaks at a space if it can, and inside a word if it must" {
   expect wrap("one two three", 10.0, 40.0) == ["one two", "three"]
   expect wrap("WWWWWW", 10.0, 40.0) == ["WWWW", "WW"]
+  expect wrap("one two\u{a0}(3)", 10.0, 40.0) == ["one", "two\u{a0}(3)"]
 }
 
 table Piece | text: Str {
