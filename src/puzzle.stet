@@ -30,6 +30,7 @@ pub type Puzzle {
   claim every at in 1..@numbered.size { @numbered[at - 1] < @numbered[at] }
 
   // An answer is left out just when it isn't in the grid.
+  claim every answer in @left_out { @supplied.has(answer) }
   claim every answer in @supplied {
     @left_out.has(answer) == not any entry in @entries { entry.answer == answer }
   }

@@ -93,6 +93,7 @@ fn annealed(answers: [Answer], tries: Int, edit rng: random.Rng) -> Layout {
 // The same answers, seed and tries always give the same puzzle.
 pub fn interlock(answers: [Answer], seed: Int, tries: Tries) -> Puzzle {
   require not answers.is_empty()
+  claim result.supplied == answers
 
   layouts = parallel.filled_by(search_count, index => {
     var rng = random.stream(seed, index)
