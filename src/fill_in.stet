@@ -64,10 +64,12 @@ spec fn are_shared(crossings: [List<Crossing>], entries: [Entry]) -> Bool {
 spec fn is_board_of(board: Board, entries: [Entry]) -> Bool {
   board.words.size == entries.size
     and (every slot, entry in entries { board.words[slot] == entry.answer.letters })
+    and (every entry in entries { entry.squares.size == entry.answer.letters.size })
     and are_shared(board.crossings, entries)
 }
 
 fn board_of(entries: [Entry]) -> Board {
+  proved require every entry in entries { entry.squares.size == entry.answer.letters.size }
   claim is_board_of(result, entries)
 
   var crossings = List.filled(entries.size, List<Crossing>())
@@ -96,6 +98,10 @@ fn board_of(entries: [Entry]) -> Board {
 fn candidates_for(slot: Size, entries: [Entry], starters: Starters) -> List<Size> {
   claim every word, entry in entries {
     if fits(entry.answer.letters, entries[slot].squares, starters) { result.has(word) }
+  }
+
+  claim every word in result {
+    word < entries.size and fits(entries[word].answer.letters, entries[slot].squares, starters)
   }
 
   shown = entries[slot].squares.map(square => starters.get(square).map(letter => letter))

@@ -46,6 +46,52 @@ spec fn Board.loses_none(self, before: Candidates, after: Candidates) -> Bool {
   }
 }
 
+// Reports whether `after` has the same slots as `before`, and gives none of them a new word.
+spec fn adds_none(before: Candidates, after: Candidates) -> Bool {
+  after.size == before.size and every slot, words in after {
+    every word in words { before[slot].has(word) }
+  }
+}
+
+// Reports whether every slot has its crossings, and only has candidates of the right length.
+pub spec fn Board.suits(self, candidates: Candidates) -> Bool {
+  candidates.size == @words.size
+    and @crossings.size == @words.size
+    and every slot, words in candidates {
+      every word in words {
+        word < @words.size and @words[word].size == @words[slot].size
+      }
+    }
+}
+
+// Reports whether all of the crossing slot's candidates agree with this word.
+spec fn Board.is_matched(self, candidates: Candidates, word: Size, crossing: Crossing) -> Bool {
+  word < @words.size
+    and crossing.other < candidates.size
+    and every other_word in candidates[crossing.other] {
+      other_word < @words.size
+        and @words[word].get(crossing.at) == @words[other_word].get(crossing.other_at)
+    }
+}
+
+// Reports whether this slot has a word left, and if it has only one, no other slot has a candidate
+// that clashes with it. Once that's so of every slot, a word for each makes a solution.
+spec fn Board.is_narrowed(self, candidates: Candidates, slot: Size) -> Bool {
+  slot < candidates.size
+    and slot < @crossings.size
+    and candidates[slot].size >= 1
+    and if candidates[slot].size == 1 {
+      (every crossing in @crossings[slot] {
+        @is_matched(candidates, candidates[slot][0], crossing)
+      })
+        and every other, words in candidates { other == slot or not words.has(candidates[slot][0]) }
+    }
+}
+
+spec fn Board.is_narrowed_except(self, candidates: Candidates, changed: [Size]) -> Bool {
+  every slot in 0..candidates.size { changed.has(slot) or @is_narrowed(candidates, slot) }
+}
+
 // Drops the crossing slot's words that agree with none of this slot's. Returns whether it dropped
 // any.
 fn Board.narrow_crossing(
@@ -56,9 +102,21 @@ fn Board.narrow_crossing(
 ) -> Bool {
   proved require slot < @crossings.size and @crossings[slot].has(crossing)
   claim @loses_none(old candidates, candidates)
+  claim adds_none(old candidates, candidates)
+  claim every other, words in candidates {
+    words == (old candidates)[other] or (result and other == crossing.other)
+  }
+
+  claim if (old candidates)[slot].size == 1 {
+    @is_matched(candidates, (old candidates)[slot][0], crossing)
+  }
 
   var letters = List<Char>()
   for at, word in candidates[slot] {
+    invariant every letter in letters {
+      any seen in candidates[slot][..at] { @words.get(seen)?.get(crossing.at) == letter }
+    }
+
     invariant every seen in candidates[slot][..at] {
       @words.get(seen)?.get(crossing.at) is some(letter) and letters.has(letter)
     }
@@ -81,18 +139,45 @@ fn Board.narrow(
 ) -> Bool {
   claim @loses_none(old candidates, candidates)
   claim if not result { candidates.any(words => words.is_empty()) }
+  claim adds_none(old candidates, candidates)
+  claim if result and @suits(old candidates) and @is_narrowed_except(old candidates, old changed) {
+    @is_narrowed_except(candidates, [])
+  }
 
+  spec was_ready = @suits(candidates) and @is_narrowed_except(candidates, changed)
   while changed.pop() is some(slot) {
     invariant @loses_none(old candidates, candidates)
+    invariant adds_none(old candidates, candidates)
+    invariant if was_ready { @is_narrowed_except(candidates, changed) }
 
     if candidates[slot].is_empty() { return false }
-    for crossing in @crossings[slot] {
+    for at, crossing in @crossings[slot] {
+      invariant @loses_none(old candidates, candidates)
+      invariant adds_none(old candidates, candidates)
+      invariant if was_ready { @is_narrowed_except(candidates, changed + [slot]) }
+      invariant changed.has(slot) or candidates[slot].size >= 1
+      invariant if not changed.has(slot) and candidates[slot].size == 1 {
+        every done in @crossings[slot][..at] { @is_matched(candidates, candidates[slot][0], done) }
+      }
+
       effort -= candidates[slot].size + candidates[crossing.other].size
       if @narrow_crossing(edit candidates, slot, crossing) { changed.push_unique(crossing.other) }
     }
 
     [settled] = candidates[slot] else continue
     for other in 0..candidates.size {
+      invariant @loses_none(old candidates, candidates)
+      invariant adds_none(old candidates, candidates)
+      invariant candidates[slot] == [settled]
+      invariant if was_ready { @is_narrowed_except(candidates, changed + [slot]) }
+      invariant if not changed.has(slot) {
+        every done in @crossings[slot] { @is_matched(candidates, settled, done) }
+      }
+
+      invariant if was_ready {
+        every done in 0..other { done == slot or not candidates[done].has(settled) }
+      }
+
       if other == slot or @words[other].size != @words[slot].size { continue }
       effort -= candidates[other].size
       if candidates[other].has(settled) {
@@ -116,6 +201,11 @@ fn tightest_slot(candidates: Candidates) -> Size? {
 }
 
 fn Board.search(self, take candidates: Candidates, changed: [Size], edit effort: Int) -> Verdict {
+  proved require @suits(candidates) and @is_narrowed_except(candidates, changed)
+  claim if result is :rival(fill) {
+    @accepts(fill) and allows(old candidates, fill) and not is_key(fill)
+  }
+
   claim if result is :only_the_key {
     every fill: List<Size> {
       if @accepts(fill) and allows(old candidates, fill) { is_key(fill) }
@@ -159,9 +249,14 @@ pub fn Board.narrowed(self, take candidates: Candidates) -> Candidates {
   candidates
 }
 
-// Each slot's candidates have to be as long as its own word. `effort` is about how many words the
-// search may look at, but it always decides a board that needs no guess.
+// `effort` is about how many words the search may look at, but it always decides a board that needs
+// no guess.
 pub fn Board.solve(self, take candidates: Candidates, effort: Int) -> Verdict {
+  proved require @suits(candidates)
+  claim if result is :rival(fill) {
+    @accepts(fill) and allows(old candidates, fill) and not is_key(fill)
+  }
+
   claim if result is :only_the_key {
     every fill: List<Size> {
       if @accepts(fill) and allows(old candidates, fill) { is_key(fill) }
