@@ -14,40 +14,75 @@ pub type FillIn {
   claim every square, letter in @starters { @puzzle.grid.letters.get(square) == letter }
   claim has_no_rival(@puzzle.entries, @starters)
 
-// Reports whether someone who has `written` these letters has solved the fill-in. They've put the
-// answer of entry `fill[slot]` in the squares of entry `slot`, and used no answer twice.
-spec fn is_solution(
-  entries: [Entry],
-  starters: Starters,
-  fill: [Size],
-  written: Map<Square, Char>,
-) -> Bool {
+  // If any starter were left off, there'd be a second solution.
+  claim @may_have_spares
+    or every square, _ in @starters { is_needed(square, @puzzle.entries, @starters) }
+
+// Reports whether it solves the fill-in to write the answer of entry `fill[slot]` in the squares of
+// entry `slot`. No answer may be used twice, and no square may get two different letters.
+spec fn is_solution(entries: [Entry], starters: Starters, fill: [Size]) -> Bool {
   fill.size == entries.size
     and (every slot, word in fill {
-      word < entries.size and spells(written, entries[slot].squares, entries[word].answer.letters)
+      word < entries.size and fits(entries[word].answer.letters, entries[slot].squares, starters)
     })
     and (every slot, word in fill {
       every other, other_word in fill { slot == other or word != other_word }
     })
-    and (every square, letter in starters { written.get(square) == letter })
+    and (every slot, word in fill {
+      every other, other_word in fill {
+        every at, square in entries[slot].squares {
+          every other_at, other_square in entries[other].squares {
+            if square == other_square {
+              entries[word].answer.letters[at] == entries[other_word].answer.letters[other_at]
+            }
+          }
+        }
+      }
+    })
 }
 
-spec fn spells(written: Map<Square, Char>, squares: [Square], letters: [Char]) -> Bool {
-  squares.size == letters.size
-    and every at, square in squares { written.get(square) == letters[at] }
+spec fn fits(letters: [Char], squares: [Square], starters: Starters) -> Bool {
+  letters.size == squares.size and every at, square in squares {
+    not starters.has(square) or starters.get(square) == letters[at]
+  }
 }
 
 spec fn has_no_rival(entries: [Entry], starters: Starters) -> Bool {
   every fill: List<Size> {
-    every written: Map<Square, Char> {
-      if is_solution(entries, starters, fill, written) { is_key(fill) }
-    }
+    if is_solution(entries, starters, fill) { is_key(fill) }
+  }
+}
+
+spec fn is_needed(square: Square, entries: [Entry], starters: Starters) -> Bool {
+  every fewer: Starters {
+    if is_part_of(fewer, starters) and not fewer.has(square) { not has_no_rival(entries, fewer) }
+  }
+}
+
+spec fn is_part_of(part: Starters, whole: Starters) -> Bool {
+  every square, letter in part { whole.get(square) == letter }
+}
+
+// A rival that agrees with all the other starters also agrees with any part of them.
+proof fn a_rival_shows_the_need(
+  square: Square,
+  entries: [Entry],
+  starters: Starters,
+  others: Starters,
+  rival: List<Size>,
+) {
+  require every each, letter in starters { each == square or others.get(each) == letter }
+  require is_solution(entries, others, rival) and not is_key(rival)
+  claim is_needed(square, entries, starters)
+
+  prove every fewer: Starters {
+    if is_part_of(fewer, starters) and not fewer.has(square) { is_solution(entries, fewer, rival) }
   }
 }
 
 pub proof fn the_key_is_a_solution(fill_in: FillIn, key: [Size]) {
   require key.size == fill_in.puzzle.entries.size and is_key(key)
-  claim is_solution(fill_in.puzzle.entries, fill_in.starters, key, fill_in.puzzle.grid.letters)
+  claim is_solution(fill_in.puzzle.entries, fill_in.starters, key)
 }
 
 // Reports whether each of the board's crossings is a square that the two entries really share.
@@ -61,11 +96,31 @@ spec fn are_shared(crossings: [List<Crossing>], entries: [Entry]) -> Bool {
   }
 }
 
+// Reports whether a slot's square is `first`, or else has a crossing to it.
+spec fn is_tied(crossings: [List<Crossing>], slot: Int, at: Int, first: (Size, Size)) -> Bool {
+  (slot == first.0 and at == first.1)
+    or (0 <= slot < crossings.size and any crossing in crossings[slot] {
+      crossing.at == at and crossing.other == first.0 and crossing.other_at == first.1
+    })
+}
+
+// Reports whether no crossing is missing: all the uses of a square are tied to the same one.
+spec fn are_complete(crossings: [List<Crossing>], entries: [Entry]) -> Bool {
+  any first_uses: Map<Square, (Size, Size)> {
+    every slot, entry in entries {
+      every at, square in entry.squares {
+        first_uses.get(square) is some(first) and is_tied(crossings, slot, at, first)
+      }
+    }
+  }
+}
+
 spec fn is_board_of(board: Board, entries: [Entry]) -> Bool {
   board.words.size == entries.size
     and (every slot, entry in entries { board.words[slot] == entry.answer.letters })
     and (every entry in entries { entry.squares.size == entry.answer.letters.size })
     and are_shared(board.crossings, entries)
+    and are_complete(board.crossings, entries)
 }
 
 fn board_of(entries: [Entry]) -> Board {
@@ -77,10 +132,25 @@ fn board_of(entries: [Entry]) -> Board {
   for slot, entry in entries {
     invariant are_shared(crossings, entries)
     invariant every square, use in first_uses { entries.get(use.0)?.squares.get(use.1) == square }
+    invariant every done in 0..slot {
+      every done_at, used in entries[done].squares {
+        first_uses.get(used) is some(first) and is_tied(crossings, done, done_at, first)
+      }
+    }
 
     for at, square in entry.squares {
       invariant are_shared(crossings, entries)
       invariant every used, use in first_uses { entries.get(use.0)?.squares.get(use.1) == used }
+      invariant every done in 0..slot {
+        every done_at, used in entries[done].squares {
+          first_uses.get(used) is some(first) and is_tied(crossings, done, done_at, first)
+        }
+      }
+
+      invariant every done_at in 0..at {
+        first_uses.get(entry.squares[done_at]) is some(first)
+          and is_tied(crossings, slot, done_at, first)
+      }
 
       if first_uses.get(square) is some((other, other_at)) {
         crossings[slot].push(Crossing { at, other, other_at })
@@ -116,12 +186,6 @@ fn candidates_for(slot: Size, entries: [Entry], starters: Starters) -> List<Size
   words
 }
 
-spec fn fits(letters: [Char], squares: [Square], starters: Starters) -> Bool {
-  letters.size == squares.size and every at, square in squares {
-    not starters.has(square) or starters.get(square) == letters[at]
-  }
-}
-
 fn agrees(letters: [Char], shown: [Char?]) -> Bool {
   if letters.size != shown.size { return false }
   for at, letter in letters {
@@ -138,6 +202,7 @@ fn candidates_of(entries: [Entry], starters: Starters) -> Candidates {
 fn judge(board: Board, entries: [Entry], starters: Starters, effort: Int) -> Verdict {
   proved require is_board_of(board, entries)
   claim if result is :only_the_key { has_no_rival(entries, starters) }
+  claim if result is :rival(fill) { is_solution(entries, starters, fill) and not is_key(fill) }
 
   board.solve(candidates_of(entries, starters), effort)
 }
@@ -179,15 +244,21 @@ pub fn FillIn.of(take puzzle: Puzzle, effort: Int = default_effort) -> FillIn {
   }
 
   var may_have_spares = false
-  for revealed in starters.keys() {
+  revealed = starters.keys()
+  for at, square in revealed {
     // A starter is only taken back once the rest are known to be enough.
     invariant has_no_rival(entries, starters)
+    invariant may_have_spares or every kept, _ in starters {
+      revealed[at..].has(kept) or is_needed(kept, entries, starters)
+    }
 
     var fewer = copy starters
-    _ = fewer.swap_remove(revealed)
+    _ = fewer.swap_remove(square)
     match judge(board, entries, fewer, effort) {
       :only_the_key => starters = fewer
-      :rival(_) => {}
+      :rival(rival) => {
+        proof a_rival_shows_the_need(square, entries, starters, fewer, rival)
+      }
       :undecided => may_have_spares = true
     }
   }
