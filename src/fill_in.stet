@@ -232,6 +232,7 @@ pub const default_effort = 20_000_000
 // limits each search for a rival. One that gives up counts as having found one.
 pub fn FillIn.of(take puzzle: Puzzle, effort: Int = default_effort) -> FillIn {
   claim identical(result.puzzle, old puzzle)
+  claim if result.may_have_spares { judge returned :undecided }
 
   entries = puzzle.entries
   board = board_of(entries)
@@ -251,6 +252,8 @@ pub fn FillIn.of(take puzzle: Puzzle, effort: Int = default_effort) -> FillIn {
     invariant may_have_spares or every kept, _ in starters {
       revealed[at..].has(kept) or is_needed(kept, entries, starters)
     }
+
+    invariant if may_have_spares { judge returned :undecided }
 
     var fewer = copy starters
     _ = fewer.swap_remove(square)

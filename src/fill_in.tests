@@ -67,3 +67,10 @@ test "a search that gives up still leaves one solution" (first: ShortWord, rest:
   expect solutions(fill_in.puzzle, fill_in.starters) == 1
   expect fill_in.may_have_spares == not fill_in.starters.is_empty()
 }
+
+test "when only some searches give up, a spare starter is still admitted" {
+  puzzle = search.interlock(listed("aaa aab aba abb baa bab bba bbb abc cab"), each(0..4), 1)
+  fill_in = FillIn.of(puzzle, effort: each(300, 1000, 3000))
+  expect solutions(puzzle, fill_in.starters) == 1
+  if not fill_in.may_have_spares { expect_just_enough(fill_in) }
+}

@@ -55,14 +55,13 @@ fn summary(puzzle: Puzzle) -> Text {
   text
 }
 
-fn starter_summary(made: FillIn) -> Text {
-  count = made.starters.size.with_noun("starter letter", "starter letters")
-  doubt = if made.may_have_spares {
-    " Fewer might do, but the search for them gave up."
-  } else {
-    ""
-  }
+const fewer_might_do = " Fewer might do, but the search for them gave up."
 
+fn starter_summary(made: FillIn) -> Text {
+  claim result.ends_with("{fewer_might_do}\n") == made.may_have_spares
+
+  count = made.starters.size.with_noun("starter letter", "starter letters")
+  doubt = if made.may_have_spares { fewer_might_do } else { "" }
   "The fill-in has one solution, with {count}.{doubt}\n"
 }
 
@@ -93,6 +92,11 @@ fn save_sheets(sheet: Content, key: Content, options: Options, folder: Path) -> 
 }
 
 fn run(options: Options) {
+  claim if succeeds { Console.print called }
+  claim before Console.print(report) {
+    every FillIn.of(_, _) returned made { report.contains(starter_summary(made)) }
+  }
+
   supplied = read_answers(options.list.path(), if options.fill_in { :optional } else { :required })
   tries = options.tries else search.default_tries(supplied)
   puzzle = search.interlock(supplied, options.seed, tries)

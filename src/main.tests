@@ -1,5 +1,6 @@
 // These tests run the real main on a simulated machine.
 import server/scenarios { CommandResult, check_concurrent, read_file, run_command }
+import ./samples { drawn, listed }
 
 const small_list = "Tea: A drink\nZoo bus: A ride\nCat: A pet\n"
 
@@ -79,4 +80,12 @@ test "a fill-in needs no clues" with scenarios {
     expect saved("puzzle.svg").contains(">COW<") and not saved("puzzle.svg").contains("number")
     expect saved("key.svg").count("class=\"letter\"") == 5
   })
+}
+
+test "the user is told that fewer starters might do, just when a search gave up" {
+  puzzle = Puzzle.of(drawn(["CAT", "O..", "W.."]), listed("cat cow"))
+  settled = "The fill-in has one solution, with 1 starter letter."
+  expect starter_summary(FillIn.of(puzzle)) == "{settled}\n"
+  expect starter_summary(FillIn.of(puzzle, effort: 0))
+    == "{settled} Fewer might do, but the search for them gave up.\n"
 }

@@ -202,6 +202,7 @@ fn tightest_slot(candidates: Candidates) -> Size? {
 
 fn Board.search(self, take candidates: Candidates, changed: [Size], edit effort: Int) -> Verdict {
   proved require @suits(candidates) and @is_narrowed_except(candidates, changed)
+  claim if result is :undecided { effort < 0 }
   claim if result is :rival(fill) {
     @accepts(fill) and allows(old candidates, fill) and not is_key(fill)
   }

@@ -1,5 +1,6 @@
 #!/usr/bin/env python3
 """Runs the built program, $PROGRAM, and checks the rules on nothing but the SVG that it saves."""
+import itertools
 import os
 import random
 import subprocess
@@ -7,6 +8,7 @@ import xml.etree.ElementTree as tree
 
 SVG = "{http://www.w3.org/2000/svg}"
 STEPS = {"Across": (0, 1), "Down": (1, 0)}
+FEWER_MIGHT_DO = "Fewer might do"
 
 
 class Sheet:
@@ -53,7 +55,7 @@ class Sheet:
 
 
 def make(clues, *options):
-    """Returns the puzzle, its key and the word in each run, having checked the key."""
+    """Returns the puzzle, its key, the word in each run and what was printed, having checked the key."""
     lines = "".join(f"{word}: {clue}\n" for word, clue in clues.items())
     command = [os.environ["PROGRAM"], "-", "--out", "sheets", *options]
     printed = subprocess.run(command, input=lines, text=True, stdout=subprocess.PIPE, check=True).stdout
@@ -62,11 +64,11 @@ def make(clues, *options):
     words = ["".join(key.letters[square] for square in run) for _, run in key.runs()]
     assert sorted(words + ["77"]) == sorted(clues)
     assert key.sections["Couldn't place"] == {None: ["77"]} and "Couldn't place: 77\n" in printed
-    return puzzle, key, words
+    return puzzle, key, words, printed
 
 
 def check_crossword(clues):
-    puzzle, key, words = make(clues)
+    puzzle, key, words, _ = make(clues)
     starts = sorted({run[0] for _, run in puzzle.runs()})
     assert puzzle.numbers == key.numbers == {square: at + 1 for at, square in enumerate(starts)}
     assert not puzzle.letters
@@ -90,7 +92,8 @@ def count_solutions(runs, words, written):
 
 
 def check_fill_in(clues):
-    puzzle, key, words = make(clues, "--fill-in")
+    puzzle, key, words, printed = make(clues, "--fill-in")
+    assert FEWER_MIGHT_DO not in printed
     listed = [(heading, word) for heading, section in puzzle.sections.items() for word in section[None]]
     assert sorted(listed) == sorted((f"{len(word)} letters", word) for word in words)
     starters = puzzle.letters
@@ -100,6 +103,13 @@ def check_fill_in(clues):
     for square in starters:
         assert count_solutions(runs, set(words), {s: c for s, c in starters.items() if s != square}) > 1
     return len(starters)
+
+
+def check_giving_up():
+    """Every word of six As and Bs is too repetitive a list for the search to settle."""
+    clues = {"".join(word): "" for word in itertools.product("AB", repeat=6)} | {"77": ""}
+    puzzle, _, _, printed = make(clues, "--fill-in", "--tries", "1")
+    assert f"with {len(puzzle.letters)} starter letters. {FEWER_MIGHT_DO}" in printed
 
 
 def made_up(count, alphabet, lengths):
@@ -116,3 +126,4 @@ check_crossword(made_up(30, "AAEEEIOUBCDGHLMNPRSST", range(3, 12)))
 check_crossword(made_up(1000, "AAEEEIOUBCDGHLMNPRSST", range(3, 12)))
 assert check_fill_in(made_up(30, "AEIRST", range(4, 7))) == 0  # Its crossings settle it.
 assert check_fill_in(made_up(12, "AET", [4])) > 0
+check_giving_up()
