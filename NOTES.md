@@ -7,6 +7,8 @@
   let it cross an E, type the answer without its accent.
 - **Is it a failure when an answer can't be placed?** Here it isn't: the puzzle is still made, the
   answer is named, and the exit code is 0.
+- **Do the numbers in the squares count as small print?** Here they don't. They're about 6 points
+  even on a party's puzzle, so the warning is only about the clues or the list of words.
 
 ## Rules that must always hold
 1. Every run of two or more letters, across or down, is one of my answers, and none is there twice.
@@ -27,5 +29,5 @@
 - Each clue ends with the lengths of its answer's words, as in (4, 5).
 - A fill-in has no numbers, and its list has only the words that were placed.
 - The puzzle and the key are one page each. What doesn't fit is shrunk, never cut, and the program
-  says so if the puzzle's text would be under 7 points.
+  says so if the puzzle's clues or words would be under 7 points.
 - Saving replaces any puzzle.svg and key.svg in the folder. If it fails, the old key may be gone.

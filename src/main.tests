@@ -89,3 +89,33 @@ test "the user is told that fewer starters might do, just when a search gave up"
   expect starter_summary(FillIn.of(puzzle, effort: 0))
     == "{settled} Fewer might do, but the search for them gave up.\n"
 }
+
+// Returns the number that follows the first `prefix`.
+fn number_after(prefix: Str, text: Str) -> F64 {
+  rest = text.cut_text(prefix).1 else panic("the sheet has no {prefix}")
+  rest[..rest.find_in(ascii_set(" p\"")) else rest.size].to_float() else panic("it's no number")
+}
+
+// Returns the size in points at which a saved sheet's clues or words come out of the printer.
+fn printed_size(sheet: Str) -> F64 {
+  body = sheet.cut_text("class=\"body\"").1 else panic("the sheet has no clues")
+  scale = number_after(" width=\"", sheet) / number_after("viewBox=\"0 0 ", sheet)
+  number_after("font-size=\"", body) * scale
+}
+
+test "the print is called small just when it's under 7 points" with scenarios {
+  with_tool(() => {
+    options = each("--paper letter", "--paper a4 --fill-in")
+    var sizes = List<F64>()
+    for length in 32..=36 {
+      outcome = run_command("- -o sheets --tries 1 {options}", input: "{"i".repeat(length)}: Clue")
+      size = printed_size(saved("puzzle.svg"))
+      warning = "The print is small. For full size, enlarge it {(10.0 / size).to_fixed(1)} times.\n"
+      expect outcome.stdout.ends_with("key.svg.\n{if size < 7.0 { warning } else { "" }}")
+      sizes.push(size)
+    }
+
+    // A sheet shrinks by 3% at a time, so these are the nearest sizes on each side.
+    expect sizes.any(size => 6.8 < size < 7.0) and sizes.any(size => 7.0 <= size < 7.2)
+  })
+}

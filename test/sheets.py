@@ -19,6 +19,7 @@ class Sheet:
         side = float(root.find(SVG + "g")[0].get("width"))
         self.squares = {(round((y - top) / side), round((x - left) / side)) for y, x in cells}
         self.numbers, self.letters, self.sections = {}, {}, {}
+        scale = float(root.get("width").removesuffix("pt")) / float(root.get("viewBox").split()[2])
         for text in root.iter(SVG + "text"):
             style = text.get("class")
             square = ((float(text.get("y")) - top) // side, (float(text.get("x")) - left) // side)
@@ -33,6 +34,7 @@ class Sheet:
                 label = int(text.text)
             elif style == "body":
                 section.setdefault(label, []).append(text.text)
+                self.print_size = float(text.get("font-size")) * scale
 
     def runs(self):
         for heading, (down, across) in STEPS.items():
@@ -64,6 +66,7 @@ def make(clues, *options):
     words = ["".join(key.letters[square] for square in run) for _, run in key.runs()]
     assert sorted(words + ["77"]) == sorted(clues)
     assert key.sections["Couldn't place"] == {None: ["77"]} and "Couldn't place: 77\n" in printed
+    assert ("The print is small" in printed) == (puzzle.print_size < 7)
     return puzzle, key, words, printed
 
 
