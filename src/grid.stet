@@ -47,6 +47,11 @@ pub fn Frame.including(self, square: Square) -> Frame {
   }
 }
 
+pub spec fn Frame.holds(self, square: Square) -> Bool {
+  @top_left.row <= square.row <= @bottom_right.row
+    and @top_left.column <= square.column <= @bottom_right.column
+}
+
 pub fn Frame.width(self) -> Int { @bottom_right.column - @top_left.column + 1 }
 pub fn Frame.height(self) -> Int { @bottom_right.row - @top_left.row + 1 }
 
@@ -55,6 +60,7 @@ pub data Grid { letters: Map<Square, Char> = Map() }
 // Returns the smallest frame that holds every letter.
 pub fn Grid.frame(self) -> Frame {
   require not @letters.is_empty()
+  claim every square, _ in @letters { result.holds(square) }
 
   squares = @letters.keys()
   var frame = Frame.around(squares[0])

@@ -28,6 +28,7 @@ pub type Puzzle {
   claim every entry in @entries { has_its_number(entry, @numbered) }
   claim every square in @numbered { starts_entry(@entries, square) }
   claim every at in 1..@numbered.size { @numbered[at - 1] < @numbered[at] }
+  claim every at in 1..@entries.size { @entries[at - 1].number <= @entries[at].number }
 
   // An answer is left out just when it isn't in the grid.
   claim every answer in @left_out { @supplied.has(answer) }
@@ -127,6 +128,8 @@ pub fn Puzzle.of(take grid: Grid, take supplied: List<Answer>) -> Puzzle {
     invariant are_different(entries)
     invariant every entry in entries { has_its_number(entry, numbered) }
     invariant every square in numbered[..at] { starts_entry(entries, square) }
+    invariant every entry in entries { entry.number <= at }
+    invariant every each in 1..entries.size { entries[each - 1].number <= entries[each].number }
 
     add_entry(edit entries, grid, supplied, start, :across, at + 1)
     add_entry(edit entries, grid, supplied, start, :down, at + 1)

@@ -1,6 +1,6 @@
 // Chooses what goes on the sheets that are printed: a puzzle, and its key.
 import ./fill_in { FillIn }
-import ./grid { Direction, Square }
+import ./grid { Direction, Grid, Square }
 import ./page { Content, Item, Section, Tile }
 import ./puzzle { Entry, Puzzle }
 
@@ -8,9 +8,76 @@ const clue_column_width = 160.0
 const answer_column_width = 115.0
 const word_column_width = 88.0
 
+// Reports whether there's one tile for each of the grid's squares, and no other.
+spec fn shows_grid(content: Content, grid: Grid) -> Bool {
+  content.tiles.map(tile => tile.square) == grid.letters.keys().sorted()
+    and every tile in content.tiles { content.frame.holds(tile.square) }
+}
+
+spec fn shows_numbers(tiles: [Tile], numbered: [Square]) -> Bool {
+  every tile in tiles {
+    match tile.number {
+      some(number) => numbered.get(number - 1) == tile.square
+      none => not numbered.has(tile.square)
+    }
+  }
+}
+
+// Reports whether the section has just these entries' clues, in order, each beside its number.
+spec fn lists_clues(section: Section, heading: Str, entries: [Entry]) -> Bool {
+  section.heading == heading
+    and section.items.size == entries.size
+    and every at, item in section.items {
+      item.label == "{entries[at].number}"
+        and item.text.starts_with(entries[at].answer.clue + "\u{a0}(")
+    }
+}
+
+spec fn lists_answers(section: Section, heading: Str, entries: [Entry]) -> Bool {
+  section.heading == heading
+    and section.items.size == entries.size
+    and every at, item in section.items {
+      item.label == "{entries[at].number}" and item.text == entries[at].answer.typed
+    }
+}
+
+spec fn entries_going(direction: Direction, puzzle: Puzzle) -> [Entry] {
+  puzzle.entries.filter(entry => entry.direction == direction)
+}
+
+pub spec fn is_crossword_of(content: Content, puzzle: Puzzle) -> Bool {
+  shows_grid(content, puzzle.grid)
+    and shows_numbers(content.tiles, puzzle.numbered)
+    and (every tile in content.tiles { tile.letter is none })
+    and content.sections.size == 2
+    and lists_clues(content.sections[0], "Across", entries_going(:across, puzzle))
+    and lists_clues(content.sections[1], "Down", entries_going(:down, puzzle))
+}
+
+pub spec fn is_key_of(content: Content, puzzle: Puzzle) -> Bool {
+  shows_grid(content, puzzle.grid)
+    and shows_numbers(content.tiles, puzzle.numbered)
+    and (every tile in content.tiles { tile.letter == puzzle.grid.letters.get(tile.square) })
+    and content.sections.size == 3
+    and lists_answers(content.sections[0], "Across", entries_going(:across, puzzle))
+    and lists_answers(content.sections[1], "Down", entries_going(:down, puzzle))
+    and content.sections[2].heading == "Couldn't place"
+    and content.sections[2].items.map(item => item.text)
+      == puzzle.left_out.map(answer => answer.typed)
+}
+
 fn numbered_tiles(puzzle: Puzzle) -> List<Tile> {
+  claim result.map(tile => tile.square) == puzzle.grid.letters.keys().sorted()
+  claim shows_numbers(result, puzzle.numbered) and every tile in result { tile.letter is none }
+
   var numbers = Map<Square, Int>()
-  for at, square in puzzle.numbered { numbers[square] = at + 1 }
+  for at, square in puzzle.numbered {
+    invariant every each, number in numbers { puzzle.numbered.get(number - 1) == each }
+    invariant every each in puzzle.numbered[..at] { numbers.has(each) }
+
+    numbers[square] = at + 1
+  }
+
   puzzle.grid.letters.keys().sorted().map(square => Tile { square, number: numbers.get(square) })
 }
 
@@ -24,10 +91,14 @@ fn across_and_down(puzzle: Puzzle, text_of: fn(Entry) -> Text) -> List<Section> 
 
 // The lengths aren't split, or left on a line by themselves.
 fn clue_of(entry: Entry) -> Text {
+  claim result.starts_with(entry.answer.clue + "\u{a0}(")
+
   entry.answer.clue + " {entry.answer.enumeration()}".replace(" ", "\u{a0}")
 }
 
 pub fn crossword(puzzle: Puzzle, title: Str) -> Content {
+  claim is_crossword_of(result, puzzle)
+
   Content {
     title,
     subtitle: "",
@@ -68,6 +139,8 @@ pub fn fill_in(made: FillIn, title: Str) -> Content {
 }
 
 pub fn key(puzzle: Puzzle, title: Str) -> Content {
+  claim is_key_of(result, puzzle)
+
   left_out = Section {
     heading: "Couldn't place",
     items: puzzle.left_out.map(answer => Item { text: answer.typed }),
