@@ -40,7 +40,18 @@ fn letters_of(typed: Str) -> List<Char> {
     .filter(character => { not is_word_break(character) and not is_silent(character) })
 }
 
-pub fn Answer.spelling(self) -> Text { @letters.map(letter => "{letter}").join("") }
+pub fn Answer.spelling(self) -> Text {
+  claim result.chars.remaining() == @letters
+
+  var spelling = ""
+  for at, letter in @letters {
+    invariant spelling.chars.remaining() == @letters[..at]
+
+    spelling.push_char(letter)
+  }
+
+  spelling
+}
 
 // Returns the lengths of the answer's words, as a clue ends with them: (4, 5).
 pub fn Answer.enumeration(self) -> Text {

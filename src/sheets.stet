@@ -66,6 +66,43 @@ pub spec fn is_key_of(content: Content, puzzle: Puzzle) -> Bool {
       == puzzle.left_out.map(answer => answer.typed)
 }
 
+// Reports whether the section has the spelling of each answer of this length once, and nothing
+// else.
+spec fn lists_words(section: Section, length: Int, entries: [Entry]) -> Bool {
+  section.heading == "{length} letters"
+    and section.items.size == entries.count(entry => entry.answer.letters.size == length)
+    and (every item in section.items { item.label.is_empty() })
+    and (every at in 1..section.items.size { section.items[at - 1].text <= section.items[at].text })
+    and (every entry in entries {
+      entry.answer.letters.size != length
+        or any item in section.items { item.text.chars.remaining() == entry.answer.letters }
+    })
+    and every item in section.items {
+      any entry in entries {
+        entry.answer.letters.size == length and item.text.chars.remaining() == entry.answer.letters
+      }
+    }
+}
+
+spec fn lists_by_length(sections: [Section], entries: [Entry]) -> Bool {
+  any lengths: List<Int> {
+    lengths.size == sections.size
+      and (every at in 1..lengths.size { lengths[at - 1] < lengths[at] })
+      and (every entry in entries { lengths.has(entry.answer.letters.size) })
+      and every at, section in sections { lists_words(section, lengths[at], entries) }
+  }
+}
+
+pub spec fn is_fill_in_of(content: Content, made: FillIn) -> Bool {
+  shows_grid(content, made.puzzle.grid)
+    and (every tile in content.tiles {
+      tile.number is none
+        and tile.letter == made.starters.get(tile.square)
+        and tile.is_starter == (tile.letter is not none)
+    })
+    and lists_by_length(content.sections, made.puzzle.entries)
+}
+
 fn numbered_tiles(puzzle: Puzzle) -> List<Tile> {
   claim result.map(tile => tile.square) == puzzle.grid.letters.keys().sorted()
   claim shows_numbers(result, puzzle.numbered) and every tile in result { tile.letter is none }
@@ -110,16 +147,30 @@ pub fn crossword(puzzle: Puzzle, title: Str) -> Content {
 }
 
 // The words are in alphabetical order and have no spaces, so that the list gives nothing away.
-fn words_by_length(puzzle: Puzzle) -> List<Section> {
-  placed = puzzle.entries.map(entry => entry.answer)
-  lengths = Set.of(placed.map(answer => answer.letters.size)).keys().sorted()
-  lengths.map(length => {
-    words = placed.filter(answer => answer.letters.size == length).map(answer => answer.spelling())
-    Section { heading: "{length} letters", items: words.sorted().map(text => Item { text }) }
-  })
+fn words_of_length(length: Int, entries: [Entry]) -> Section {
+  claim lists_words(result, length, entries)
+
+  words = entries
+    .filter(entry => entry.answer.letters.size == length)
+    .map(entry => entry.answer.spelling())
+  Section { heading: "{length} letters", items: words.sorted().map(text => Item { text }) }
+}
+
+fn words_by_length(entries: [Entry]) -> List<Section> {
+  claim lists_by_length(result, entries)
+
+  lengths: List<Int> = Set.of(entries.map(entry => Int(entry.answer.letters.size))).keys().sorted()
+  lengths.map(length => words_of_length(length, entries))
 }
 
 pub fn fill_in(made: FillIn, title: Str) -> Content {
+  claim is_fill_in_of(result, made)
+
+  // No starter is missing from the sheet, which would let in a second solution.
+  claim every square, letter in made.starters {
+    any tile in result.tiles { tile.square == square and tile.letter == letter }
+  }
+
   // A word that was split over two lines would look like two words.
   var column_width = word_column_width
   for entry in made.puzzle.entries {
@@ -133,7 +184,7 @@ pub fn fill_in(made: FillIn, title: Str) -> Content {
     tiles: made.puzzle.grid.letters.keys().sorted().map(square => {
       Tile { square, letter: made.starters.get(square), is_starter: made.starters.has(square) }
     }),
-    sections: words_by_length(made.puzzle),
+    sections: words_by_length(made.puzzle.entries),
     least_column_width: column_width,
   }
 }
