@@ -60,6 +60,24 @@ const label_gap = 5.0
 const least_side = 21.0
 const most_side = 36.0
 
+spec fn texts_in(style: Style, lines: [Line]) -> [Text] {
+  lines.filter(line => line.style == style).map(line => line.text)
+}
+
+// Reports whether the page has a cell for each tile, and just the tiles' numbers and letters, in
+// order. It doesn't say where they are.
+pub spec fn Page.draws(self, tiles: [Tile]) -> Bool {
+  @cells.map(cell => cell.is_starter) == tiles.map(tile => tile.is_starter)
+    and texts_in(:number, @lines)
+      == tiles.filter(tile => tile.number is not none).map(tile => "{tile.number else 0}")
+    and texts_in(:letter, @lines).map(text => text.chars.remaining())
+      == tiles.filter(tile => tile.letter is not none).map(tile => [tile.letter else ' '])
+}
+
+spec fn are_prose(lines: [Line]) -> Bool {
+  every line in lines { line.style is not :number | :letter }
+}
+
 pub fn Page.width(self) -> F64 { @paper.width * @zoom }
 pub fn Page.height(self) -> F64 { @paper.height * @zoom }
 fn Page.left(self) -> F64 { margin * @zoom }
@@ -67,6 +85,8 @@ fn Page.inner_width(self) -> F64 { @width() - 2.0 * @left() }
 
 // Adds centered lines below `top`, and returns where they end.
 fn Page.add_centered(edit self, text: Str, size: F64, style: Style, top: F64) -> F64 {
+  claim if (old self).draws([]) and style is :title | :subtitle { @draws([]) }
+
   var bottom = top
   if text.is_empty() { return bottom }
   for row in typeset.wrap(text, size, @inner_width()) {
@@ -86,8 +106,12 @@ fn Page.add_centered(edit self, text: Str, size: F64, style: Style, top: F64) ->
 }
 
 fn Page.add_grid(edit self, content: Content, top: F64, side: F64) {
+  claim if (old self).draws([]) { @draws(content.tiles) }
+
   left = (@width() - side * F64(content.frame.width())) / 2.0
-  for tile in content.tiles {
+  for at, tile in content.tiles {
+    invariant if (old self).draws([]) { @draws(content.tiles[..at]) }
+
     x = left + side * F64(tile.square.column - content.frame.top_left.column)
     y = top + side * F64(tile.square.row - content.frame.top_left.row)
     @cells.push(Cell { x, y, side, is_starter: tile.is_starter })
@@ -126,6 +150,8 @@ fn Block.add(edit self, text: Str, x: F64, style: Style, anchor: Anchor = :start
 }
 
 fn blocks_of(sections: [Section], column_width: F64) -> List<Block> {
+  claim every block in result { are_prose(block.lines) }
+
   var blocks = List<Block>()
   for section in sections {
     label_width = section.items
@@ -163,6 +189,8 @@ fn blocks_of(sections: [Section], column_width: F64) -> List<Block> {
 
 // Returns the sections in columns of about the same length, with their tops at 0.
 fn Page.columns_of(self, content: Content) -> Block {
+  claim are_prose(result.lines)
+
   room = @inner_width() + gutter
   count =
     (room / (content.least_column_width + gutter)).floor().to_int() else panic("a finite sheet")
@@ -187,6 +215,8 @@ fn Page.columns_of(self, content: Content) -> Block {
 
 // Returns none if the text would leave too little room for the grid.
 fn arranged_at(content: Content, paper: Paper, zoom: F64) -> Page? {
+  claim if result is some(page) { page.draws(content.tiles) }
+
   var page = Page { paper, zoom }
   title_end = page.add_centered(content.title, title_size, :title, page.left())
   panel_top = page.add_centered(content.subtitle, body_size, :subtitle, title_end) + panel_padding
@@ -208,12 +238,19 @@ fn arranged_at(content: Content, paper: Paper, zoom: F64) -> Page? {
 
   page.add_grid(content, panel_top + panel_padding, side)
   columns_top = panel_top + panel_height + gutter
-  for line in columns.lines { page.lines.push(Line { ..line, y: columns_top + line.y }) }
+  for line in columns.lines {
+    invariant page.draws(content.tiles)
+
+    page.lines.push(Line { ..line, y: columns_top + line.y })
+  }
+
   page
 }
 
 // Nothing is ever cut. If it doesn't all fit on the paper, it's all drawn smaller.
 pub fn arrange(content: Content, paper: Paper) -> Page {
+  claim result.draws(content.tiles)
+
   var zoom = 1.0
   loop {
     if arranged_at(content, paper, zoom) is some(page) { return page }
