@@ -73,3 +73,84 @@ test "a heading stays above its first item" {
     }
   }
 }
+
+type Offset = Int where 0 <= it <= 40
+
+fn Cell.holds(self, line: Line) -> Bool { @x < line.x < @x + @side and @y < line.y < @y + @side }
+
+test "each number and letter is in its own square, and the squares make the grid" (
+  paper: Paper,
+  first: (Offset, Offset),
+  rest: List<(Offset, Offset)>,
+) {
+  squares = Set.of(([first] + rest).map(((row, column)) => Square { row: row - 9, column })).keys()
+  var content = Content {
+    ..sample("Title", 1, 1, ["Clue"]),
+    frame: Frame.around(squares[0]),
+    tiles: [],
+  }
+
+  for at, square in squares {
+    content.frame = content.frame.including(square)
+    number: Int? = if at % 2 == 0 { at + 1 } else { none }
+    letter = Char(u8('A' + at % 26))
+    content.tiles.push(Tile { square, number, letter: if at % 3 == 0 { letter } else { none } })
+  }
+
+  page = arrange(content, paper)
+  origin = page.cells[0]
+  for at, tile in content.tiles {
+    cell = page.cells[at]
+    expect cell.side == origin.side
+    expect (cell.x - origin.x - cell.side * F64(tile.square.column - squares[0].column)).abs()
+      < 0.001
+    expect (cell.y - origin.y - cell.side * F64(tile.square.row - squares[0].row)).abs() < 0.001
+    marks = [tile.number.map(number => "{number}"), tile.letter.map(letter => "{letter}")]
+    expect page.lines.filter(line => cell.holds(line)).map(line => line.text)
+      == marks.filter_map(mark => mark)
+  }
+}
+
+// Returns the text below the grid as a person reads it, down each column in turn. It goes by where
+// the lines are, and not by the order in which they were drawn.
+fn Page.reading_order(self) -> List<Line> {
+  text = @lines.filter(line => line.style is :heading | :label | :body)
+  text.sorted_by(line => {
+    // No line is indented by 50 points, and no two columns start that close together.
+    column = text.filter(other => other.x < line.x - 50.0).size
+    (column, line.y, line.x)
+  })
+}
+
+test "each item is under its own heading, and starts beside its own label" (
+  paper: Paper,
+  item_lengths: List<List<Extent>>,
+) {
+  var sections = List<Section>(), expected = List<Text>()
+  for at, lengths in item_lengths.first_items(4) {
+    var section = Section { heading: "Part {at}", items: [] }
+    if not lengths.is_empty() { expected.push("[{section.heading}]") }
+    for length in lengths.first_items(8) {
+      // As on a key, some sections have no labels.
+      label = if at == 2 { "" } else { "{expected.size * 7}" }
+      text = "Item{expected.size}{" and so on".repeat(length / 4)}"
+      section.items.push(Item { label, text })
+      expected.push(if label.is_empty() { text } else { "<{label}> {text}" })
+    }
+
+    sections.push(section)
+  }
+
+  content = Content { ..sample("Title", 9, 9, []), sections, least_column_width: each(88.0, 160.0) }
+  lines = arrange(content, paper).reading_order()
+  read = lines.map(line => match line.style {
+    :heading => "[{line.text}]"
+    :label => "<{line.text}>"
+    else => line.text
+  })
+
+  expect read.join(" ") == expected.join(" ")
+  for at, line in lines {
+    if line.style is :label { expect lines[at + 1].y == line.y }
+  }
+}
