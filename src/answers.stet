@@ -62,6 +62,8 @@ pub fn Answer.enumeration(self) -> Text {
 fn single_spaced(text: Str) -> Text { unicode.words(text).join(" ") }
 
 fn parse_line(line: Str, clues: Clues) -> Answer {
+  claim if succeeds and clues is :required { not result.clue.is_empty() }
+
   // A tab is what separates two cells that are pasted from a spreadsheet.
   separators = ascii_set(":\t")
   (typed, clue) = match line.find_in(separators) {
@@ -81,20 +83,67 @@ fn parse_line(line: Str, clues: Clues) -> Answer {
   Answer { typed, letters, clue }
 }
 
-// Some spreadsheets end their lines with a carriage return alone.
+// Returns the lines without the space around them. Some spreadsheets end their lines with a
+// carriage return alone.
 fn lines_of(list: Str) -> List<Text> {
   text = list.trim_prefix("\u{feff}").replace("\r\n", "\n").replace("\r", "\n")
-  text.lines().map(line => "{line}")
+  text.lines().map(line => "{unicode.trim(line)}")
 }
 
 // It takes a space after the #, so that an answer such as "#1 fan" isn't skipped without a word.
 fn is_comment(line: Str) -> Bool { line == "#" or line.starts_with("# ") }
 
+spec fn needs_answer(line: Str) -> Bool {
+  line != "" and line != "#" and not line.starts_with("# ")
+}
+
 // Returns the list's answers in order, or fails at its first mistake.
 pub fn parse(list: Str, clues: Clues) -> List<Answer> {
+  spec lines = lines_of(list)
+  spec listed = lines.filter(line => needs_answer(line))
+
+  // Each line that isn't blank or a comment becomes one answer, and no two have the same letters.
+  claim if succeeds { result.size == listed.size }
+  claim if succeeds {
+    every at, answer in result {
+      parse_line(listed[at], clues) returns parsed and parsed == answer
+    }
+  }
+
+  claim if succeeds { result.all_distinct(answer => answer.letters) }
+
+  // A list is only refused for a mistake that's on the line that's named.
+  claim if fails bad {
+    lines.get(bad.line_number - 1) is some(line)
+      and needs_answer(line)
+      and if parse_line(line, clues) returns answer {
+        bad.mistake is :repeats_line(earlier)
+          and earlier < bad.line_number
+          and lines.get(earlier - 1) is some(first)
+          and parse_line(first, clues) returns other
+          and other.letters == answer.letters
+      } else {
+        parse_line(line, clues) fails mistake and mistake == bad.mistake
+      }
+  }
+
   var answers = List<Answer>(), line_numbers = Map<List<Char>, Int>()
-  for index, untrimmed in lines_of(list) {
-    line = unicode.trim(untrimmed)
+  for index, line in lines_of(list) {
+    spec done = lines[..index].filter(each => needs_answer(each))
+
+    invariant answers.size == done.size
+    invariant every at, answer in answers {
+      parse_line(done[at], clues) returns parsed and parsed == answer
+    }
+
+    invariant answers.all_distinct(answer => answer.letters)
+    invariant every answer in answers { line_numbers.has(answer.letters) }
+    invariant every letters, number in line_numbers {
+      1 <= number <= index
+        and parse_line(lines[number - 1], clues) returns parsed
+        and parsed.letters == letters
+    }
+
     line_number = index + 1
     if line.is_empty() or is_comment(line) { continue }
     answer = parse_line(line, clues) catch mistake { fail BadLine { line_number, mistake } }

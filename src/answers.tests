@@ -55,3 +55,98 @@ test "any text is either read or refused" (list: Text) {
   answers = parse(list, :optional) catch _ { return }
   expect answers.all(answer => not answer.enumeration().contains("()"))
 }
+
+table Word   | typed: Str  | spelling: Str | lengths: Str {
+  plain      | "tea"       | "TEA"         | "3"
+  capitals   | "TEA"       | "TEA"         | "3"
+  one_letter | "a"         | "A"           | "1"
+  hyphenated | "R2-d2"     | "R2D2"        | "2, 2"
+  possessive | "Jo’s"      | "JOS"         | "3"
+  accented   | "e\u{301}ß" | "\u{c9}SS"    | "3"
+  symbol     | "#1"        | "#1"          | "2"
+}
+
+table Remark     | text: Str {
+  short          | "A drink"
+  with_colon     | "At 4:00"
+  like_a_comment | "# of years"
+  foreign        | "«退休» 🎉"
+}
+
+table Ending | text: Str {
+  unix       | "\n"
+  windows    | "\r\n"
+  old_mac    | "\r"
+}
+
+data Listing { first: Word, second: Word?, separator: Separator, clue: Remark?, is_indented: Bool }
+
+table Separator | text: Str {
+  colon         | ":"
+  spaced        | " :  "
+  tab           | "\t"
+}
+
+type ListLine = empty | spaces | comment(Remark) | listing(Listing)
+
+fn Listing.words(self) -> List<Word> {
+  if @second is some(second) { [@first, second] } else { [@first] }
+}
+
+fn Listing.typed(self) -> Text { @words().map(word => word.typed).join(" ") }
+fn Listing.spelling(self) -> Text { @words().map(word => word.spelling).join("") }
+
+fn ListLine.written(self) -> Text {
+  match self {
+    :empty => ""
+    :spaces => " \t\u{a0}"
+    :comment(remark) => "# {remark.text}"
+    :listing(listing) => {
+      clue = if listing.clue is some(remark) {
+        "{listing.separator.text}{remark.text} "
+      } else {
+        ""
+      }
+
+      "{if listing.is_indented { "  " } else { "" }}{listing.typed()}{clue}"
+    }
+  }
+}
+
+// `earlier` has the lines above this one.
+fn Listing.mistake(self, earlier: [ListLine], clues: Clues) -> Mistake? {
+  if @words().has(:symbol) { return :unfit_character('#') }
+  if @words() == [:one_letter] { return :too_short }
+  if clues is :required and @clue is none { return :no_clue }
+  at = try earlier.find_where(line => line is :listing(other) and other.spelling() == @spelling())
+  :repeats_line(at + 1)
+}
+
+test "each line becomes one answer with its own clue, or is refused by its number" (
+  offered: List<ListLine>,
+  ending: Ending,
+  clues: Clues,
+) {
+  // A line with a mistake is tried and then left off, so that the list goes on growing.
+  var lines = List<ListLine>()
+  for line in offered.first_items(20) {
+    list = (lines + [line]).map(each => each.written()).join(ending.text)
+    if line is :listing(listing) and listing.mistake(lines, clues) is some(mistake) {
+      expected = BadLine { line_number: lines.size + 1, mistake }
+      expect parse(list, clues) fails refusal and refusal == expected
+    } else {
+      lines.push(line)
+    }
+  }
+
+  list = lines.map(line => line.written()).join(ending.text) + each("", ending.text)
+  listings = lines.filter_map(line => if line is :listing(listing) { listing } else { none })
+  answers = parse(list, clues)
+  expect answers.size == listings.size
+  for at, listing in listings {
+    expect answers[at].typed == listing.typed()
+    expect answers[at].spelling() == listing.spelling()
+    expect answers[at].clue == (listing.clue?.text else "")
+    expect answers[at].enumeration() == "({listing.words().map(word => word.lengths).join(", ")})"
+  }
+}
