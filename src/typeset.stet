@@ -15,14 +15,35 @@ const ascii_widths: [Int; 95] = [
   556, 556, 333, 500, 278, 556, 500, 722, 500, 500, 500, 334, 260, 334, 584,
 ]
 
-// Beyond ASCII these are guesses, which lean wide so that a line breaks early and not late.
+// Beyond ASCII, a character gets the width of the widest of its kind, so that a line breaks early
+// and not late. test/ink.py compares these with what a browser draws.
 fn character_width(character: Char) -> Int {
-  if character is ' '..='~' { return ascii_widths[Int(character) - Int(' ')] }
-  if character == '\u{a0}' { return ascii_widths[0] }
-  if character is '‘' | '’' | '“' | '”' { return 333 }
-  match unicode.char_width(character) {
-    0 => 60  // An accent can widen its letter.
-    1 => if unicode.is_lower(character) { 850 } else { 1060 }
+  match character {
+    ' '..='~' => ascii_widths[Int(character) - Int(' ')]
+    '\u{a0}' => ascii_widths[0]
+    '‘' | '’' | '“' | '”' => 333
+
+    // A control character takes no room in a terminal, but on a sheet it's drawn as a symbol.
+    '\u{0}'..='\u{1f}' | '\u{7f}'..='\u{9f}' => 1060
+    'æ' | 'œ' => 1060
+    '\u{a1}'..='ſ' | 'Α'..='ω' | 'А'..='я' => if unicode.is_lower(character) { 850 } else { 1060 }
+    '‐'..='…' | '€' | '\u{900}'..='\u{eff}' if unicode.char_width(character) > 0 => 1060
+
+    // An accent can widen its letter, and the stroke of ≠ can bring in a wider font.
+    '\u{338}' => 300
+    '\u{300}'..='\u{36f}' => 150
+    else => rare_width(character)
+  }
+}
+
+fn rare_width(character: Char) -> Int {
+  if unicode.category(character) is :enclosing_mark { return 1300 }  // It turns 1 into a key cap.
+  match (unicode.char_width(character), character) {
+    (0, _) => 60
+    (1, 'Ǆ'..='ǳ' | '\u{fb00}'..='\u{fb17}') => 1750  // Two letters in one.
+    (1, '\u{1400}'..='\u{169f}') => 1750              // Canadian syllabics and Ogham.
+    (1, '‰'..='\u{2bff}') => 1750                     // Symbols and arrows.
+    (1, '\u{1d400}'..='\u{1f0ff}') => 1750            // Ornate letters and dominoes.
     else => 1300
   }
 }

@@ -3,6 +3,21 @@ test "text is measured by its letters" {
   expect width_of("\u{e9}", 10.0) == width_of("e\u{301}", 10.0)
 }
 
+// These are the widths that Chromium gave them, and each was once measured as narrower.
+test "no character is measured as narrower than it's drawn" {
+  (text, drawn) = each(
+    ("œ", 944.0),
+    ("ť", 375.0),
+    ("Ở", 913.0),
+    ("ش", 1221.0),
+    ("\u{1}", 1025.0),
+    ("⟶", 1434.0),
+    ("☎\u{fe0f}", 1248.0),
+    ("1\u{fe0f}\u{20e3}", 1248.0),
+  )
+  expect width_of(text, 1000.0) >= drawn
+}
+
 test "a line breaks at a space if it can, and inside a word if it must" {
   expect wrap("one two three", 10.0, 40.0) == ["one two", "three"]
   expect wrap("WWWWWW", 10.0, 40.0) == ["WWWW", "WW"]

@@ -1,0 +1,127 @@
+#!/usr/bin/env python3
+"""Has a browser measure the text on $PROGRAM's sheets, so that the program's widths aren't trusted."""
+import collections
+import html
+import json
+import os
+import pathlib
+import shutil
+import subprocess
+import sys
+import unicodedata
+
+BROWSER = shutil.which("chromium") or shutil.which("google-chrome")
+ROUNDING = 0.25  # In points. The browser rounds each letter's outline.
+GUTTER = 16
+
+# A line's width is the room that the browser gives it, and its height is that of its ink.
+MEASURE = """<script>
+const pen = document.createElement("canvas").getContext("2d");
+const sheets = [...document.querySelectorAll("svg")].map(sheet => {
+  const boxOf = (element, kind) => {
+    const box = element.getBBox();
+    return [kind, element.textContent, box.x, box.y, box.x + box.width, box.y + box.height];
+  };
+  const lineOf = text => {
+    const [kind, words, left, , right] = boxOf(text, text.getAttribute("class"));
+    pen.font = `${text.getAttribute("font-weight")} 100px ${sheet.getAttribute("font-family")}`;
+    const ink = pen.measureText(words), y = +text.getAttribute("y"), scale = text.getAttribute("font-size") / 100;
+    return [kind, words, left, y - ink.actualBoundingBoxAscent * scale, right, y + ink.actualBoundingBoxDescent * scale];
+  };
+  sheet.setAttribute("width", sheet.viewBox.baseVal.width * 10);
+  sheet.setAttribute("height", sheet.viewBox.baseVal.height * 10);
+  const [paper, panel, ...cells] = [...sheet.querySelectorAll("rect")].map(rect => boxOf(rect, "rect"));
+  return [paper, panel, cells, [...sheet.querySelectorAll("text")].map(lineOf)];
+});
+document.body.textContent = JSON.stringify(sheets);
+</script>"""
+
+Box = collections.namedtuple("Box", "kind text left top right bottom")
+Sheet = collections.namedtuple("Sheet", "paper panel cells lines")
+
+
+def made(clues, *options):
+    """Returns the SVG of the puzzle and of its key."""
+    lines = "".join(f"{word}: {clue}\n" for word, clue in clues.items())
+    command = [os.environ["PROGRAM"], "-", "--out", "sheets", "--tries", "1", *options]
+    subprocess.run(command, input=lines.encode(), stdout=subprocess.DEVNULL, check=True)
+    return [pathlib.Path("sheets", name).read_text("utf-8") for name in ["puzzle.svg", "key.svg"]]
+
+
+def measured(documents):
+    page = pathlib.Path("page.html").resolve()
+    page.write_text("<meta charset=utf-8><body>" + "".join(documents) + MEASURE, "utf-8")
+    command = [BROWSER, "--headless", "--no-sandbox", "--user-data-dir=profile", "--dump-dom", page.as_uri()]
+    shown = subprocess.run(command, capture_output=True, check=True, timeout=300).stdout.decode()
+    sheets = json.loads(html.unescape(shown.split("<body>")[1].split("</body>")[0]))
+    assert len(sheets) == len(documents)
+    return [Sheet(Box(*paper), Box(*panel), [Box(*cell) for cell in cells], [Box(*line) for line in lines])
+            for paper, panel, cells, lines in sheets]
+
+
+def overlap(a, b):
+    return (min(a.right, b.right) - max(a.left, b.left) > ROUNDING
+            and min(a.bottom, b.bottom) - max(a.top, b.top) > ROUNDING)
+
+
+def is_inside(a, b, margin=0):
+    return min(a.left - b.left, a.top - b.top, b.right - a.right, b.bottom - a.bottom) >= margin - ROUNDING
+
+
+def check_nothing_collides(sheet):
+    half_an_inch = sheet.paper.right / 17
+    for at, line in enumerate(sheet.lines):
+        assert is_inside(line, sheet.paper, half_an_inch), line
+        if line.kind in ["number", "letter"]:
+            assert any(is_inside(line, cell) for cell in sheet.cells), line
+        else:
+            assert not overlap(line, sheet.panel), line
+        for other in sheet.lines[:at]:
+            assert not overlap(line, other), (line, other)
+
+
+def check_whole_sheets():
+    words = ["Mmmmmmmmmmmmmmm", "Wow wow wow wow wow", "Œuvre", "Æon", "Ångström", "Émile", "Щит", "Swim", "Jamb"]
+    documents = []
+    for text in ["WAVY milk, fjord (jig) ", "œ", "Phở ở Huế ", "Ещё щи ", "شششش ", "☎️1️⃣🎉", "\x01", "𝓜𝓶", "⟶"]:
+        clues = {word: (text * 150)[:40 + 15 * at] for at, word in enumerate(words)}
+        for options in [[], ["--fill-in", "--paper", "a4"]]:
+            documents += made(clues, "--title", (text * 70)[:70], *options)
+    for sheet in measured(documents):
+        check_nothing_collides(sheet)
+
+
+def characters():
+    """Yields what can stand alone in a clue, but for ideographs, syllabaries and ancient scripts."""
+    for first, last in [(1, 0x115F), (0x1200, 0x33FF), (0xFB00, 0xFFFD), (0x1D400, 0x1D7FF), (0x1EE00, 0x1FAFF)]:
+        for character in map(chr, range(first, last + 1)):
+            if not character.isspace() and unicodedata.category(character) not in ["Mn", "Cf", "Cn"]:
+                yield character
+
+
+def check_each_width():
+    """Eight of one character begin a line, and narrow ones fill it to the brim. So it spills out of
+    its column if that character is even a little wider than the program thinks."""
+    samples = [character * 8 + "'" * 80 for character in characters()]
+    words = ["ABABABABABAB", "AC", "AD", "AE", "AF", "AG", "AH"]
+    documents = []
+    for at in range(0, len(samples), 6 * len(words)):
+        clues = {word: " ".join(["x"] + samples[at + 6 * n:][:6]) for n, word in enumerate(words)}
+        documents.append(made(clues)[0])
+    spilled = []
+    for sheet in measured(documents):
+        assert sum(line.kind == "label" for line in sheet.lines) == len(words)
+        assert sheet.paper.right < 750  # So it has three columns.
+        pitch = (sheet.panel.right - sheet.panel.left + GUTTER) / 3
+        for line in sheet.lines:
+            column = (line.left + GUTTER / 2 - sheet.panel.left) // pitch
+            if line.kind == "body" and line.right > sheet.panel.left + pitch * (column + 1) - GUTTER + ROUNDING:
+                spilled.append(line.text[0])
+    assert not spilled, f"{len(spilled)} are wider than they're measured: {''.join(spilled)!r}"
+
+
+if not BROWSER:
+    pathlib.Path(os.environ["SKIP_FILE"]).write_text("it needs Chromium to measure the text")
+    sys.exit()
+check_each_width()
+check_whole_sheets()
