@@ -52,6 +52,7 @@ const gutter = 16.0
 const title_size = 24.0
 const body_size = 10.0
 const line_height = 12
+const tall_line_height = 14
 const item_gap = 3
 const heading_height = 17
 const section_gap = 10
@@ -108,6 +109,10 @@ fn Page.add_centered(edit self, text: Str, size: F64, style: Style, top: F64) ->
 fn Page.add_grid(edit self, content: Content, top: F64, side: F64) {
   claim if (old self).draws([]) { @draws(content.tiles) }
 
+  // A letter sits a little low, to clear the number. Accents such as those of Й and Ấ need more
+  // room.
+  may_have_accents = content.tiles.any(tile => tile.letter is some(letter) and letter > 'Z')
+  (letter_size, baseline) = if may_have_accents { (0.5, 0.85) } else { (0.56, 0.8) }
   left = (@width() - side * F64(content.frame.width())) / 2.0
   for at, tile in content.tiles {
     invariant if (old self).draws([]) { @draws(content.tiles[..at]) }
@@ -126,12 +131,11 @@ fn Page.add_grid(edit self, content: Content, top: F64, side: F64) {
     }
 
     if tile.letter is some(letter) {
-      // A letter sits a little low, to clear the number.
       @lines.push(Line {
         text: "{letter}",
         x: x + side * 0.5,
-        y: y + side * 0.8,
-        size: side * 0.56,
+        y: y + side * baseline,
+        size: side * letter_size,
         style: :letter,
         anchor: :middle,
       })
@@ -176,7 +180,7 @@ fn blocks_of(sections: [Section], column_width: F64) -> List<Block> {
       if not item.label.is_empty() { block.add(item.label, label_width, :label, :end) }
       for row in typeset.wrap(item.text, body_size, column_width - indent) {
         block.add(row, indent, :body)
-        block.height += line_height
+        block.height += if typeset.is_tall(item.text) { tall_line_height } else { line_height }
       }
 
       block.height += if at == section.items.size - 1 { section_gap } else { item_gap }

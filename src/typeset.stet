@@ -52,6 +52,12 @@ pub fn width_of(text: Str, font_size: F64) -> F64 {
   F64(unicode.nfd(text).char_list().sum(character_width)) * font_size / 1000.0
 }
 
+// Reports whether the text may have stacked accents, as Vietnamese does, or a script such as Arabic
+// that reaches further above and below the line than English.
+pub fn is_tall(text: Str) -> Bool {
+  text.chars.any(character => character is '\u{1c4}'..='\u{36f}' | '\u{590}'..='\u{1fff}')
+}
+
 // Splits a row that's too wide between its characters.
 fn split_to_fit(row: Str, font_size: F64, width: F64) -> List<Text> {
   var pieces = List<Text>(), piece = ""

@@ -2,6 +2,7 @@
 """Has a browser measure the text on $PROGRAM's sheets, so that the program's widths aren't trusted."""
 import collections
 import html
+import itertools
 import json
 import os
 import pathlib
@@ -83,10 +84,12 @@ def check_nothing_collides(sheet):
 def check_whole_sheets():
     words = ["Mmmmmmmmmmmmmmm", "Wow wow wow wow wow", "Œuvre", "Æon", "Ångström", "Émile", "Щит", "Swim", "Jamb"]
     documents = []
-    for text in ["WAVY milk, fjord (jig) ", "œ", "Phở ở Huế ", "Ещё щи ", "شششش ", "☎️1️⃣🎉", "\x01", "𝓜𝓶", "⟶"]:
+    for text in ["WAVY milk, fjord (jig) ", "œ", "Phở ở Huế ", "ẪgỆjẲ ", "Ещё щи ", "شششش أي ", "☎️1️⃣🎉", "\x01", "𝓜𝓶", "⟶"]:
         clues = {word: (text * 150)[:40 + 15 * at] for at, word in enumerate(words)}
         for options in [[], ["--fill-in", "--paper", "a4"]]:
             documents += made(clues, "--title", (text * 70)[:70], *options)
+    for first in "WQÅÉЙẲẬỞǄ":  # Each of these shares its square with a long number.
+        documents += made({first + "".join(rest): "Clue" for rest in itertools.product("AEST", repeat=3)})
     for sheet in measured(documents):
         check_nothing_collides(sheet)
 
