@@ -31,6 +31,11 @@ Options is cli.Cli {
   tries as "--tries N"
 }
 
+// The rules about saving are on `save` and `run`, so there's to be no other way to write a file.
+claim never uses files except [files.read, save]
+claim never uses save except [save_sheets]
+claim never uses save_sheets except [run]
+
 // The ways that a run can fail. Each holds the message for the user.
 type Failure = bad_list(Text) | read_failed(Text) | write_failed(Text)
 
@@ -46,6 +51,8 @@ fn read_answers(list: Path?, clues: Clues) -> List<Answer> {
 }
 
 fn summary(puzzle: Puzzle) -> Text {
+  claim every answer in puzzle.left_out { result.contains("Couldn't place: {answer.typed}\n") }
+
   frame = puzzle.grid.frame()
   var text = "{puzzle.grid.picture()}\n"
   text += "Placed {puzzle.entries.size.with_commas()} of {puzzle.supplied.size.with_noun("answer", "answers")}"
@@ -65,14 +72,31 @@ fn starter_summary(made: FillIn) -> Text {
   "The fill-in has one solution, with {count}.{doubt}\n"
 }
 
+fn puzzle_file(folder: Path) -> Path { "{folder}/puzzle.svg" }
+fn key_file(folder: Path) -> Path { "{folder}/key.svg" }
+
 // An old key is removed first and the new one is saved last. So a run that stops partway never
 // leaves a puzzle beside the key to a different one.
 fn save(folder: Path, puzzle_page: Page, key_page: Page) {
+  claim before io.save(file, contents) {
+    if io.save.calls.size == 0 {
+      io.remove(key_file(folder)) returned _
+        and file == puzzle_file(folder)
+        and contents == svg.document(puzzle_page).bytes
+    } else {
+      io.save(puzzle_file(folder), _) returned _
+        and file == key_file(folder)
+        and contents == svg.document(key_page).bytes
+    }
+  }
+
+  claim if succeeds { io.save(key_file(folder), _) returned _ }
+
   io.make_folders(folder)
   _lock = io.lock("{folder}/")
-  io.remove("{folder}/key.svg")
-  io.save("{folder}/puzzle.svg", svg.document(puzzle_page))
-  io.save("{folder}/key.svg", svg.document(key_page))
+  io.remove(key_file(folder))
+  io.save(puzzle_file(folder), svg.document(puzzle_page))
+  io.save(key_file(folder), svg.document(key_page))
 }
 
 // Beyond this, text prints smaller than 7 points.
@@ -80,6 +104,12 @@ const most_legible_zoom = 1.43
 
 // Returns what to tell the user.
 fn save_sheets(sheet: Content, key: Content, options: Options, folder: Path) -> Text {
+  claim before save(_, puzzle_page, key_page) {
+    puzzle_page.draws(sheet.tiles) and key_page.draws(key.tiles)
+  }
+
+  claim if succeeds { save returned _ }
+
   puzzle_page = page.arrange(sheet, options.paper)
   key_page = page.arrange(key, options.paper)
   save(folder, puzzle_page, key_page) catch e { fail Failure.write_failed("{e}") }
@@ -92,7 +122,30 @@ fn save_sheets(sheet: Content, key: Content, options: Options, folder: Path) -> 
 }
 
 fn run(options: Options) {
+  // The puzzle is made from the user's list, and both sheets show that one puzzle.
+  claim before search.interlock(supplied, _, _) {
+    last answers.parse returned parsed and parsed == supplied
+  }
+
+  claim search.interlock.calls.size <= 1
+  claim before save_sheets(sheet, key, _, _) {
+    last search.interlock returned puzzle
+      and sheets.is_key_of(key, puzzle)
+      and if options.fill_in {
+        last FillIn.of returned made
+          and identical(made.puzzle, puzzle)
+          and sheets.is_fill_in_of(sheet, made)
+      } else {
+        sheets.is_crossword_of(sheet, puzzle)
+      }
+  }
+
+  // The user is told what was left out, and whether fewer starters might do.
   claim if succeeds { Console.print called }
+  claim before Console.print(report) {
+    last search.interlock returned puzzle and report.starts_with(summary(puzzle))
+  }
+
   claim before Console.print(report) {
     every FillIn.of(_, _) returned made { report.contains(starter_summary(made)) }
   }
