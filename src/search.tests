@@ -1,3 +1,4 @@
+import ./grid { Direction, Grid }
 import ./samples { ShortWord, generated, listed, party }
 
 // Reads the runs from a picture of the grid, as a person would, without the program's help.
@@ -17,6 +18,38 @@ test "each answer is a run or is left out, and there are no other runs" (
   puzzle = interlock(answers, seed, 40)
   found = runs_in(puzzle.grid.picture()) + puzzle.left_out.map(answer => answer.spelling())
   expect found.sorted() == answers.map(answer => answer.spelling()).sorted()
+  expect puzzle.grid.frame().width() >= puzzle.grid.frame().height()
+}
+
+// Returns the grid with a word written over it, unless that would change a letter.
+fn overwritten(grid: Grid, letters: [Char], start: Square, direction: Direction) -> Grid? {
+  var next = copy grid
+  for at, letter in letters {
+    if next.letters.get_or_insert(start.moved(direction, at), letter) != letter { return none }
+  }
+
+  next
+}
+
+// A search that gave up on most answers would keep every other rule.
+test "an answer is only left out if there's nowhere to add it" (
+  first: ShortWord,
+  rest: List<ShortWord>,
+  seed: Int,
+) {
+  puzzle = interlock(generated(first, rest, 12), seed, 1)
+  runs = runs_in(puzzle.grid.picture())
+  for answer in puzzle.left_out {
+    for square, _ in puzzle.grid.letters {
+      for direction in Direction.all {
+        for at in 0..answer.letters.size {
+          start = square.moved(direction, -at)
+          next = overwritten(puzzle.grid, answer.letters, start, direction) else continue
+          expect runs_in(next.picture()).sorted() != (runs + [answer.spelling()]).sorted()
+        }
+      }
+    }
+  }
 }
 
 test "answers that share no letter with the rest are left out, whichever is tried first" {
