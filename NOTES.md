@@ -23,6 +23,7 @@
 
 ## Other rules that a user would notice
 - A square holds one capital letter or digit, in any script. ß becomes SS.
+- A line ends at a line feed, a carriage return or both. Any other kind of break counts as a space.
 - A list is refused, with the line, for an answer of one letter, a repeated answer, a missing clue,
   or a character that can't have a square, such as &, + or an accent that can't join its letter.
 - Placing one more answer always beats a tighter grid. The grid is never taller than it's wide.
