@@ -44,12 +44,7 @@ pub fn Answer.spelling(self) -> Text {
   claim result.chars.remaining() == @letters
 
   var spelling = ""
-  for at, letter in @letters {
-    invariant spelling.chars.remaining() == @letters[..at]
-
-    spelling.push_char(letter)
-  }
-
+  for letter in @letters { spelling.push_char(letter) }
   spelling
 }
 
@@ -136,7 +131,6 @@ pub fn parse(list: Str, clues: Clues) -> List<Answer> {
       parse_line(done[at], clues) returns parsed and parsed == answer
     }
 
-    invariant answers.all_distinct(answer => answer.letters)
     invariant every answer in answers { line_numbers.has(answer.letters) }
     invariant every letters, number in line_numbers {
       1 <= number <= index

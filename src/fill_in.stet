@@ -74,10 +74,6 @@ proof fn a_rival_shows_the_need(
   require every each, letter in starters { each == square or others.get(each) == letter }
   require is_solution(entries, others, rival) and not is_key(rival)
   claim is_needed(square, entries, starters)
-
-  prove every fewer: Starters {
-    if is_part_of(fewer, starters) and not fewer.has(square) { is_solution(entries, fewer, rival) }
-  }
 }
 
 pub proof fn the_key_is_a_solution(fill_in: FillIn, key: [Size]) {

@@ -113,10 +113,6 @@ fn Board.narrow_crossing(
 
   var letters = List<Char>()
   for at, word in candidates[slot] {
-    invariant every letter in letters {
-      any seen in candidates[slot][..at] { @words.get(seen)?.get(crossing.at) == letter }
-    }
-
     invariant every seen in candidates[slot][..at] {
       @words.get(seen)?.get(crossing.at) is some(letter) and letters.has(letter)
     }
@@ -146,14 +142,13 @@ fn Board.narrow(
 
   spec was_ready = @suits(candidates) and @is_narrowed_except(candidates, changed)
   while changed.pop() is some(slot) {
+    // No solution is ever dropped, and only the slots in `changed` are left to be narrowed.
     invariant @loses_none(old candidates, candidates)
     invariant adds_none(old candidates, candidates)
     invariant if was_ready { @is_narrowed_except(candidates, changed) }
 
     if candidates[slot].is_empty() { return false }
     for at, crossing in @crossings[slot] {
-      invariant @loses_none(old candidates, candidates)
-      invariant adds_none(old candidates, candidates)
       invariant if was_ready { @is_narrowed_except(candidates, changed + [slot]) }
       invariant changed.has(slot) or candidates[slot].size >= 1
       invariant if not changed.has(slot) and candidates[slot].size == 1 {
@@ -167,7 +162,6 @@ fn Board.narrow(
     [settled] = candidates[slot] else continue
     for other in 0..candidates.size {
       invariant @loses_none(old candidates, candidates)
-      invariant adds_none(old candidates, candidates)
       invariant candidates[slot] == [settled]
       invariant if was_ready { @is_narrowed_except(candidates, changed + [slot]) }
       invariant if not changed.has(slot) {
