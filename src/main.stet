@@ -78,6 +78,7 @@ fn key_file(folder: Path) -> Path { "{folder}/key.svg" }
 // An old key is removed first and the new one is saved last. So a run that stops partway never
 // leaves a puzzle beside the key to a different one.
 fn save(folder: Path, puzzle_page: Page, key_page: Page) {
+  claim never uses files except [io.make_folders, io.lock, io.remove, io.save]
   claim before io.save(file, contents) {
     if io.save.calls.size == 0 {
       io.remove(key_file(folder)) returned _
