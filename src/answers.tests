@@ -11,6 +11,19 @@ test "cells pasted from a spreadsheet are read" {
   expect parse("tea\tAt 4:00", :required).map(answer => answer.clue) == ["At 4:00"]
 }
 
+test "a row with no answer doesn't have its clue taken for one" {
+  expect parse("tea\tA drink\n\tAt 4:00 sharp", :required) fails BadLine { line_number: 2, .. }
+  expect parse("tea\tA drink\n\tThe cat sat", :optional) fails BadLine { line_number: 2, .. }
+}
+
+test "an answer's cell isn't cut short at a colon" {
+  expect parse("10:30\tTea time", :required) fails BadLine { line_number: 1, .. }
+}
+
+test "a cell's second line isn't taken for another answer" {
+  expect parse("tea\t\"A drink\nHint: hot\"", :required) fails BadLine { line_number: 1, .. }
+}
+
 test "blank lines, comments and a byte-order mark are skipped" {
   expect spellings("\u{feff}# Party\n\ncake\n \ntea") == ["CAKE", "TEA"]
 }
