@@ -163,3 +163,49 @@ test "each line becomes one answer with its own clue, or is refused by its numbe
     expect answers[at].enumeration() == "({listing.words().map(word => word.lengths).join(", ")})"
   }
 }
+
+table AnswerCell | text: Str     | is_usable: Bool {
+  word           | "tea "        | true
+  quoted         | "\"Jaws\" "   | true
+  missing        | ""            | false
+  spaces         | " "           | false
+  time           | "10:30 "      | false
+  subtitled      | "Alien: Two " | false
+  two_lines      | "Gold\nring " | false
+}
+
+table ClueCell   | text: Str                 | is_usable: Bool {
+  short          | "A drink"                 | true
+  with_colon     | "At 4:00"                 | true
+  like_a_comment | "# of years"              | true
+  quoted         | "\"Jaws\" had a 12\" fin" | true
+  missing        | ""                        | true
+  two_lines      | "Say \"hi\"\nHint: wave"  | false
+}
+
+// A spreadsheet quotes a cell that has a line break.
+fn pasted(cell: Str) -> Text {
+  if cell.has('\n') { "\"{cell.replace("\"", "\"\"")}\"" } else { cell }
+}
+
+test "each pasted row is read as its two cells, or is refused by its number" (
+  offered: List<(AnswerCell, ClueCell)>,
+  ending: Ending,
+) {
+  var list = "First\tA clue", rows: List<(Text, Text)> = [("First", "A clue")]
+  for (answer, clue) in offered.first_items(20) {
+    if answer.text.is_blank() and clue.text.is_blank() { continue }
+
+    // The row's number keeps its answer from being a repeat.
+    typed: Text = if answer.text.is_blank() { answer.text } else { "{answer.text}{rows.size}" }
+    longer = "{list}{ending.text}{pasted(typed)}\t{pasted(clue.text)}"
+    if answer.is_usable and clue.is_usable {
+      list = longer
+      rows.push((typed, clue.text))
+    } else {
+      expect parse(longer, :optional) fails refusal and refusal.line_number == rows.size + 1
+    }
+  }
+
+  expect parse(list, :optional).map(answer => (answer.typed, answer.clue)) == rows
+}
