@@ -26,6 +26,9 @@
 - A line ends at a line feed, a carriage return or both. Any other kind of break counts as a space.
 - A list is refused, with the line, for an answer of one letter, a repeated answer, a missing clue,
   or a character that can't have a square, such as &, + or an accent that can't join its letter.
+- It's also refused for a row whose cells would be misread: one with no answer before its tab, a
+  colon inside its answer, or a quotation mark that opens a cell and isn't closed on that line. So a
+  line can only be indented with a tab if no line has a tab in its middle.
 - Placing one more answer always beats a tighter grid. The grid is never taller than it's wide.
 - Each clue ends with the lengths of its answer's words, as in (4, 5).
 - A fill-in has no numbers, and its list has only the words that were placed.

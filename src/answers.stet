@@ -13,7 +13,14 @@ pub data Answer {
 // A fill-in can be made from a list that has no clues.
 pub type Clues = required | optional
 
-pub type Mistake = too_short | unfit_character(Char) | no_clue | repeats_line(Int)
+pub type Mistake =
+  | too_short
+  | unfit_character(Char)
+  | no_clue
+  | repeats_line(Int)
+  | empty_answer_cell
+  | colon_in_answer_cell
+  | unfinished_cell
 
 pub data BadLine { line_number: Int, mistake: Mistake }
 
@@ -23,6 +30,9 @@ pub fn Mistake.message(self) -> Text {
     :unfit_character(character) => "'{character}' can't go in a square (write ANSWER: CLUE)"
     :no_clue => "there's no clue (write ANSWER: CLUE)"
     :repeats_line(earlier) => "this answer is already on line {earlier}"
+    :empty_answer_cell => "there's no answer before the tab"
+    :colon_in_answer_cell => "the answer could end at the colon or at the tab (remove one)"
+    :unfinished_cell => "a quotation mark isn't closed (a cell can't have a line break)"
   }
 }
 
@@ -56,10 +66,27 @@ pub fn Answer.enumeration(self) -> Text {
 
 fn single_spaced(text: Str) -> Text { unicode.words(text).join(" ") }
 
+// A tab is what separates two cells that are pasted from a spreadsheet. This fails for a row that
+// would be read as something other than its cells.
+fn check_cells(line: Str) {
+  cells = line.split('\t').list()
+  if cells.size > 1 {
+    if cells[0].is_empty() { fail Mistake.empty_answer_cell }
+    if cells[0].cut(':').1 is some(rest) and not unicode.trim(rest).is_empty() {
+      fail Mistake.colon_in_answer_cell
+    }
+  }
+
+  // A cell with a line break is pasted in quotes, and any quotes of its own are doubled.
+  if cells.last()?.strip_prefix("\"") is some(quoted) and not quoted.replace("\"\"", "").has('"') {
+    fail Mistake.unfinished_cell
+  }
+}
+
 fn parse_line(line: Str, clues: Clues) -> Answer {
   claim if succeeds and clues is :required { not result.clue.is_empty() }
 
-  // A tab is what separates two cells that are pasted from a spreadsheet.
+  check_cells(line)
   separators = ascii_set(":\t")
   (typed, clue) = match line.find_in(separators) {
     some(at) => (single_spaced(line[..at]), single_spaced(line[at + 1..]))
@@ -78,11 +105,17 @@ fn parse_line(line: Str, clues: Clues) -> Answer {
   Answer { typed, letters, clue }
 }
 
-// Returns the lines without the space around them. Some spreadsheets end their lines with a
-// carriage return alone.
+// Returns the lines without the space around them. But in a list that has columns, a tab at either
+// end marks an empty cell, and is kept.
 fn lines_of(list: Str) -> List<Text> {
+  // Some spreadsheets end their lines with a carriage return alone.
   text = list.trim_prefix("\u{feff}").replace("\r\n", "\n").replace("\r", "\n")
-  text.lines().map(line => "{unicode.trim(line)}")
+  lines = text.lines()
+  has_columns = lines.any(line => unicode.trim(line).has('\t'))
+  lines.map(line => {
+    keeps_tabs = has_columns and not unicode.trim(line).is_empty()
+    "{unicode.trim_where(line, each => each.is_space() and not (keeps_tabs and each == '\t'))}"
+  })
 }
 
 // It takes a space after the #, so that an answer such as "#1 fan" isn't skipped without a word.

@@ -11,17 +11,32 @@ test "cells pasted from a spreadsheet are read" {
   expect parse("tea\tAt 4:00", :required).map(answer => answer.clue) == ["At 4:00"]
 }
 
+test "tabs may also indent a list, or line up its clues" {
+  expect spellings("\ttea: A drink\t\n\t# Pets\n\t\tcat") == ["TEA", "CAT"]
+  expect parse("tea:\t\tAt 4:00\t", :required).map(answer => answer.clue) == ["At 4:00"]
+}
+
 test "a row with no answer doesn't have its clue taken for one" {
-  expect parse("tea\tA drink\n\tAt 4:00 sharp", :required) fails BadLine { line_number: 2, .. }
+  expect parse("tea\tA drink\n\tAt 4:00 sharp", :required) fails BadLine {
+    line_number: 2,
+    mistake: :empty_answer_cell,
+  }
+
   expect parse("tea\tA drink\n\tThe cat sat", :optional) fails BadLine { line_number: 2, .. }
 }
 
 test "an answer's cell isn't cut short at a colon" {
-  expect parse("10:30\tTea time", :required) fails BadLine { line_number: 1, .. }
+  expect parse("10:30\tTea time", :required) fails BadLine {
+    line_number: 1,
+    mistake: :colon_in_answer_cell,
+  }
 }
 
 test "a cell's second line isn't taken for another answer" {
-  expect parse("tea\t\"A drink\nHint: hot\"", :required) fails BadLine { line_number: 1, .. }
+  expect parse("tea\t\"A drink\nHint: hot\"", :required) fails BadLine {
+    line_number: 1,
+    mistake: :unfinished_cell,
+  }
 }
 
 test "blank lines, comments and a byte-order mark are skipped" {
