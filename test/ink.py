@@ -6,6 +6,7 @@ import itertools
 import json
 import os
 import pathlib
+import re
 import shutil
 import subprocess
 import sys
@@ -49,11 +50,15 @@ def made(clues, *options):
     return [pathlib.Path("sheets", name).read_text("utf-8") for name in ["puzzle.svg", "key.svg"]]
 
 
+def browse(file, option):
+    command = [BROWSER, "--headless", "--no-sandbox", "--user-data-dir=profile", option, file.as_uri()]
+    return subprocess.run(command, capture_output=True, check=True, timeout=300).stdout.decode()
+
+
 def measured(documents):
     page = pathlib.Path("page.html").resolve()
     page.write_text("<meta charset=utf-8><body>" + "".join(documents) + MEASURE, "utf-8")
-    command = [BROWSER, "--headless", "--no-sandbox", "--user-data-dir=profile", "--dump-dom", page.as_uri()]
-    shown = subprocess.run(command, capture_output=True, check=True, timeout=300).stdout.decode()
+    shown = browse(page, "--dump-dom")
     sheets = json.loads(html.unescape(shown.split("<body>")[1].split("</body>")[0]))
     assert len(sheets) == len(documents)
     return [Sheet(Box(*paper), Box(*panel), [Box(*cell) for cell in cells], [Box(*line) for line in lines])
@@ -123,8 +128,24 @@ def check_each_width():
     assert not spilled, f"{len(spilled)} are wider than they're measured: {''.join(spilled)!r}"
 
 
+def printed(document):
+    """Returns the PDF that the browser prints, with none of its settings changed."""
+    sheet, pdf = pathlib.Path("sheet.svg").resolve(), pathlib.Path("sheet.pdf").resolve()
+    sheet.write_text(document, "utf-8")
+    pdf.unlink(missing_ok=True)
+    browse(sheet, f"--print-to-pdf={pdf}")
+    return pdf.read_bytes()
+
+
+def check_printing():
+    puzzle, _ = made({"Tea": "A drink", "Cat": "A pet"}, "--paper", "a4")
+    pages = re.findall(rb"/MediaBox \[0 0 (\S+) (\S+)\]", printed(puzzle))
+    assert len(pages) == 1, pages
+
+
 if not BROWSER:
     pathlib.Path(os.environ["SKIP_FILE"]).write_text("it needs Chromium to measure the text")
     sys.exit()
+check_printing()
 check_each_width()
 check_whole_sheets()
