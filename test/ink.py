@@ -1,5 +1,5 @@
 #!/usr/bin/env python3
-"""Has a browser measure the text on $PROGRAM's sheets, so that the program's widths aren't trusted."""
+"""Has a browser print $PROGRAM's sheets and measure their text, so that the program's sizes aren't trusted."""
 import collections
 import html
 import itertools
@@ -11,6 +11,7 @@ import shutil
 import subprocess
 import sys
 import unicodedata
+import zlib
 
 BROWSER = shutil.which("chromium") or shutil.which("google-chrome")
 ROUNDING = 0.25  # In points. The browser rounds each letter's outline.
@@ -137,10 +138,26 @@ def printed(document):
     return pdf.read_bytes()
 
 
+def printed_scale(pdf):
+    """Returns the points on paper for each unit of the SVG. The page's drawing starts by scaling to
+    the printer's dots, and then to those units."""
+    streams = re.findall(rb"/FlateDecode[^>]*>> stream\n(.*?)\nendstream", pdf, re.S)
+    drawing = next(stream for stream in map(zlib.decompress, streams) if b" cm\n" in stream)
+    to_dots, to_units = re.findall(rb"^(\S+) 0 0 \S+ \S+ \S+ cm$", drawing, re.M)[:2]
+    return float(to_dots) * float(to_units)
+
+
 def check_printing():
-    puzzle, _ = made({"Tea": "A drink", "Cat": "A pet"}, "--paper", "a4")
-    pages = re.findall(rb"/MediaBox \[0 0 (\S+) (\S+)\]", printed(puzzle))
-    assert len(pages) == 1, pages
+    """Every sheet prints as one page of the paper that was asked for, at the size that it states."""
+    small, shrunk = {"Tea": "A drink", "Cat": "A pet"}, {"T" * 40: "A long line", "Cat": "A pet"}
+    for paper, (width, height) in {"letter": (612, 792), "a4": (595.3, 841.9)}.items():
+        for document in made(small, "--paper", paper) + made(shrunk, "--paper", paper, "--fill-in"):
+            pdf = printed(document)
+            pages = re.findall(rb"/MediaBox \[0 0 (\S+) (\S+)\]", pdf)
+            assert len(pages) == 1, (paper, pages)
+            assert abs(float(pages[0][0]) - width) < 1 and abs(float(pages[0][1]) - height) < 1, (paper, pages)
+            printed_width = printed_scale(pdf) * float(re.search(r'viewBox="0 0 (\S+)', document)[1])
+            assert abs(printed_width - width) < 1, f"{paper} is printed {printed_width:.0f} points wide, not {width}"
 
 
 if not BROWSER:
