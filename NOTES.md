@@ -34,6 +34,7 @@
 - A fill-in has no numbers, and its list has only the words that were placed.
 - The puzzle and the key are one page each. What doesn't fit is shrunk, never cut, and the program
   says so if the puzzle's clues or words would be under 7 points.
+- A browser prints a sheet at full size on the paper that was chosen, with no margin of its own.
 - A clue with stacked accents, or in a script such as Arabic, has its lines further apart. A grid
   that shows a letter beyond A to Z has all its letters a little smaller.
 - Saving replaces any puzzle.svg and key.svg in the folder. If it fails, the old key may be gone.

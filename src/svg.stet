@@ -1,6 +1,6 @@
 // Writes a page as SVG.
 import markup
-import ./page { Cell, Line, Page, Panel, Style }
+import ./page { Cell, Line, Page, Panel, Paper, Style }
 import ./typeset
 
 const ink = "#1c2430"
@@ -42,6 +42,12 @@ fn line_element(line: Line) -> Html {
     """
 }
 
+// Without this, a browser prints on its usual paper, and shrinks the sheet to fit its own margins.
+table print_rule(paper: Paper) -> Html {
+  :letter => "<style>@page \{ size: letter; margin: 0 }</style>"
+  :a4     => "<style>@page \{ size: A4; margin: 0 }</style>"
+}
+
 pub fn document(page: Page) -> Text {
   width = points(page.width())
   height = points(page.height())
@@ -50,6 +56,7 @@ pub fn document(page: Page) -> Text {
   lines = page.lines.map(line_element)
   image: Html = """
     <svg xmlns="http://www.w3.org/2000/svg" width="{points(page.paper.width)}pt" height="{points(page.paper.height)}pt" viewBox="0 0 {width} {height}" font-family="{typeset.font_family}">
+    {print_rule(page.paper)}
     <rect width="{width}" height="{height}" fill="white"/>
     {panel}
     <g stroke="{ink}" stroke-width="1">
