@@ -59,6 +59,16 @@ test "an accented letter has one square, however it's typed" {
   expect spellings("Jose\u{301}\nStraße\nмир") == ["JOS\u{c9}", "STRASSE", "МИР"]
 }
 
+test "a capital ẞ becomes SS too" { expect spellings("STRAẞE") == ["STRASSE"] }
+
+test "an apostrophe gets no square, even one that Unicode calls a letter" {
+  expect spellings("пʼять\nHawaiʻi") == ["ПЯТЬ", "HAWAII"]
+}
+
+test "a word processor's punctuation isn't refused" {
+  expect spellings("And so…\n« Oui »\n„Ja“") == ["ANDSO", "OUI", "JA"]
+}
+
 test "an enumeration counts the squares of each word" {
   answers = parse("cake\nSt. John's\nnine - to-five", :optional)
   expect answers.map(answer => answer.enumeration()) == ["(4)", "(2, 5)", "(4, 2, 4)"]
