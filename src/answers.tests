@@ -69,6 +69,21 @@ test "a word processor's punctuation isn't refused" {
   expect spellings("And so…\n« Oui »\n„Ja“") == ["ANDSO", "OUI", "JA"]
 }
 
+fn character_at(code: Int) -> Char { Char.of(u32(code)) else panic("Unicode's own table has it") }
+
+test "a letter has the same squares in each of its cases" {
+  for pair in unicode.case_pairs().chunks(2) {
+    expect letters_of("{character_at(pair[0])}") == letters_of("{character_at(pair[1])}")
+  }
+}
+
+test "no quotation mark of any language gets a square, or is refused" {
+  ranges = unicode.property_ranges("Quotation_Mark") else panic("it's a Unicode property")
+  for range in ranges.chunks(2) {
+    for code in range[0]..=range[1] { expect spellings("a{character_at(code)}b") == ["AB"] }
+  }
+}
+
 test "an enumeration counts the squares of each word" {
   answers = parse("cake\nSt. John's\nnine - to-five", :optional)
   expect answers.map(answer => answer.enumeration()) == ["(4)", "(2, 5)", "(4, 2, 4)"]
