@@ -22,10 +22,12 @@
 7. The key is for the puzzle that's beside it.
 
 ## Other rules that a user would notice
-- A square holds one capital letter or digit, in any script. ß becomes SS.
+- A square holds one capital letter or digit, in any script. ß and ẞ become SS.
+- The punctuation that gets no square is dashes, quotation marks, apostrophes (Hawaiʻi's too) and
+  . … , ! ? ¡ ¿ ( ).
 - A line ends at a line feed, a carriage return or both. Any other kind of break counts as a space.
 - A list is refused, with the line, for an answer of one letter, a repeated answer, a missing clue,
-  or a character that can't have a square, such as &, + or an accent that can't join its letter.
+  or a character that can't have a square, such as & + / ; or an accent that can't join its letter.
 - It's also refused for a row whose cells would be misread: one with no answer before its tab, a
   colon inside its answer, or a quotation mark that opens a cell and isn't closed on that line. So a
   line can only be indented with a tab if no line has a tab in its middle.

@@ -42,11 +42,19 @@ fn is_word_break(character: Char) -> Bool {
   character.is_space() or unicode.category(character) is :dash_punctuation
 }
 
-fn is_silent(character: Char) -> Bool { "'‘’\"“”.,!?¡¿()".chars.has(character) }
+const quotation_marks =
+  "'\"‘’‚‛“”„\u{201f}⹂«»‹›「」『』\u{301d}\u{301e}\u{301f}﹁﹂﹃﹄\u{ff02}＇｢｣"
+
+fn is_silent(character: Char) -> Bool {
+  ".…,!?¡¿()".chars.has(character)
+    or quotation_marks.chars.has(character)
+    or character is '\u{2b9}'..='\u{2bf}'  // Apostrophes that Unicode counts as letters.
+}
 
 fn letters_of(typed: Str) -> List<Char> {
-  // Composing comes last, so that an accent shares its letter's square however it was typed.
-  unicode.nfc(unicode.upper(typed)).chars
+  // Going through lower case gives a letter just one capital, as SS for both ß and ẞ. Composing
+  // comes last, so that an accent shares its letter's square however it was typed.
+  unicode.nfc(unicode.upper(unicode.lower(typed))).chars
     .filter(character => { not is_word_break(character) and not is_silent(character) })
 }
 
