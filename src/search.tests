@@ -37,7 +37,9 @@ test "an answer is only left out if there's nowhere to add it" (
   rest: List<ShortWord>,
   seed: Int,
 ) {
-  puzzle = interlock(generated(first, rest, 12), seed, 1)
+  // Generated words nearly always fit. These need more As than there may be, so some are left out.
+  crowd = listed(each("", "au av aw ax ay az"))
+  puzzle = interlock(generated(first, rest, 12) + crowd, seed, 1)
   runs = runs_in(puzzle.grid.picture())
   for answer in puzzle.left_out {
     for square, _ in puzzle.grid.letters {
