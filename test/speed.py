@@ -2,9 +2,11 @@
 """Checks that $PROGRAM's search takes about as long by default, whatever the list is like."""
 import os
 import random
+import string
 import subprocess
 
 LATIN, CYRILLIC = "AAEEEIOUBCDGHLMNPRSST", "ААЕЕЕИОУБВДГКЛМНПРССТ"
+CHINESE = [chr(0x4E00 + at) for at in range(1500)]
 
 
 def made_up(count, alphabet, lengths):
@@ -23,9 +25,15 @@ def seconds_for(words):
     return os.times().children_user - before
 
 
-usual = seconds_for(made_up(100, LATIN, range(3, 12)))
-for kind, words in {
+# These differ in how many answers fit, in how much of the grid comes away with one word, and in how
+# many places a word could go.
+KINDS = {
     "two alphabets": made_up(300, LATIN, range(3, 12)) + made_up(300, CYRILLIC, range(3, 12)),
-}.items():
-    taken = seconds_for(words)
-    assert taken < 3 * usual, f"a list of {kind} took {taken:.0f} s, and a usual one {usual:.0f} s"
+    "few shared letters": made_up(1500, CHINESE, range(2, 5)),
+    "two-letter codes": made_up(500, string.ascii_uppercase, [2]),
+    "long and repetitive": made_up(100, "AB", range(20, 60)),
+}
+
+usual = seconds_for(made_up(100, LATIN, range(3, 12)))
+ratios = {kind: round(seconds_for(words) / usual, 1) for kind, words in KINDS.items()}
+assert max(ratios.values()) < 3, f"these took so many times as long as a usual list: {ratios}"
