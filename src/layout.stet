@@ -11,9 +11,11 @@ data Cell { letter: Char, open: Direction? }
 
 pub type Layout {
   cells: Map<Square, Cell>,
+  squares_with: Map<Char, List<Square>>,  // Where each letter is.
   frame: Frame,
   crossings: Int,
   pub readonly placements: List<Placement>,
+  pub readonly effort: Int,  // The work that went into it, in letters and squares looked at.
 }
 
 // How many squares of area one more crossing is worth.
@@ -33,9 +35,11 @@ pub fn Layout.score(self) -> Int { score_of(@crossings, @frame) }
 pub fn Layout.new(answers: [Answer], first: Placement) -> Layout {
   var layout = Layout {
     cells: Map(),
+    squares_with: Map(),
     frame: Frame.around(first.start),
     crossings: 0,
     placements: [],
+    effort: 0,
   }
 
   layout.write(answers[first.word].letters, first)
@@ -54,6 +58,7 @@ fn Layout.write(edit self, letters: [Char], place: Placement) {
       @crossings += 1
     } else {
       @cells[square] = Cell { letter, open: place.direction.turned() }
+      @squares_with.get_or_insert(letter, []).push(square)
     }
   }
 
@@ -63,10 +68,11 @@ fn Layout.write(edit self, letters: [Char], place: Placement) {
 
 // Returns how many words this one would cross. Returns none if it would clash with a letter, or
 // touch one that it doesn't cross.
-fn Layout.crossings_at(self, letters: [Char], place: Placement) -> Int? {
+fn Layout.crossings_at(self, letters: [Char], place: Placement, edit effort: Int) -> Int? {
   Placement { start, direction, .. } = place
   var crossings = 0
   for at, letter in letters {
+    effort += 1
     square = start.moved(direction, at)
     if @cells.get(square) is some(cell) {
       if cell.letter != letter or cell.open != direction { return none }
@@ -81,14 +87,22 @@ fn Layout.crossings_at(self, letters: [Char], place: Placement) -> Int? {
 }
 
 // Returns the place where a word would score best, choosing at random among equals.
-fn Layout.best_place(self, letters: [Char], word: Size, edit rng: random.Rng) -> Placement? {
+fn Layout.best_place(
+  self,
+  letters: [Char],
+  word: Size,
+  edit rng: random.Rng,
+  edit effort: Int,
+) -> Placement? {
   var best: Placement? = none, best_score = Int.min_value(), ties = 0
-  for square, cell in @cells {
-    direction = cell.open else continue
-    for at, letter in letters {
-      if letter != cell.letter { continue }
+  for at, letter in letters {
+    effort += 1
+    squares = @squares_with.get(letter) else continue
+    for square in squares {
+      effort += 1
+      direction = @cells[square].open else continue
       place = Placement { word, start: square.moved(direction, -at), direction }
-      crossings = @crossings_at(letters, place) else continue
+      crossings = @crossings_at(letters, place, edit effort) else continue
       score = score_of(crossings, @frame_with(letters, place))
       if score < best_score { continue }
       ties = if score == best_score { ties + 1 } else { 1 }
@@ -105,16 +119,17 @@ fn Layout.best_place(self, letters: [Char], word: Size, edit rng: random.Rng) ->
 pub fn Layout.rebuilt(answers: [Answer], take placements: List<Placement>) -> Layout {
   var layout = Layout(answers, placements.remove(0))
   loop {
-    var waiting = List<Placement>()
+    var waiting = List<Placement>(), effort = 0
     for place in placements {
       letters = answers[place.word].letters
-      match layout.crossings_at(letters, place) {
+      match layout.crossings_at(letters, place, edit effort) {
         some(0) => waiting.push(place)
         some(_) => layout.write(letters, place)
         none => {}
       }
     }
 
+    layout.effort += effort
     if waiting.size == placements.size { return layout }
     placements = waiting
   }
@@ -140,7 +155,9 @@ pub fn Layout.fill(edit self, answers: [Answer], edit rng: random.Rng) {
     for edit turn in queue { turn.0 += rng.below(shuffling) }
     for (_, word) in queue.sorted_by(turn => -turn.0) {
       letters = answers[word].letters
-      if @best_place(letters, word, edit rng) is some(place) { @write(letters, place) }
+      var effort = 1
+      if @best_place(letters, word, edit rng, edit effort) is some(place) { @write(letters, place) }
+      @effort += effort
     }
 
     if @placements.size == placed_before { return }

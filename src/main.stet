@@ -152,8 +152,7 @@ fn run(options: Options) {
   }
 
   supplied = read_answers(options.list.path(), if options.fill_in { :optional } else { :required })
-  tries = options.tries else search.default_tries(supplied)
-  puzzle = search.interlock(supplied, options.seed, tries)
+  puzzle = search.interlock(supplied, options.seed, options.tries)
   var report = summary(puzzle)
   sheet = if options.fill_in {
     made = FillIn.of(puzzle)

@@ -19,22 +19,11 @@ const most_removed = 6
 // At first, a search often accepts a layout that scores this much worse. By its end it never does.
 const first_temperature = 25.0
 
-// Returns as many tries as take a few seconds. Each one rewrites every letter, and then tests each
-// place where a word that it took out could cross, so long or repetitive answers get fewer.
-pub fn default_tries(answers: [Answer]) -> Tries {
-  require not answers.is_empty()
-
-  var counts = Map<Char, Int>()
-  for answer in answers {
-    for letter in answer.letters { counts.increment(letter) }
-  }
-
-  letter_count = F64(counts.values().sum())
-  mean_length = letter_count / F64(answers.size)
-  places_for_a_word = counts.values().sum(count => F64(count).powi(2)) / F64(answers.size)
-  cost = letter_count + places_for_a_word * mean_length / 3.0
-  (60_000_000.0 / cost).to_int_clamped(1, 160_000)
-}
+// Unless the user asks for a number of tries, each search stops at whichever of these comes first.
+// Either takes a few seconds. Effort is counted and not timed, so that the grid doesn't depend on
+// the machine.
+const default_tries = 20_000
+const default_effort = 50_000_000
 
 fn grown_from(answers: [Answer], word: Size, edit rng: random.Rng) -> Layout {
   first = Placement { word, start: Square { row: 0, column: 0 }, direction: :across }
@@ -71,12 +60,15 @@ fn varied(layout: Layout, answers: [Answer], edit rng: random.Rng) -> Layout {
 // Placing one more answer counts for more than any score.
 fn rank(layout: Layout) -> (Int, Int) { (layout.placements.size, layout.score()) }
 
-fn annealed(answers: [Answer], tries: Int, edit rng: random.Rng) -> Layout {
+fn annealed(answers: [Answer], tries: Int, most_effort: Int, edit rng: random.Rng) -> Layout {
   var current = first_layout(answers, edit rng)
-  var best = copy current
+  var best = copy current, effort = 0
   for done in 1..tries {
+    if effort >= most_effort { break }
+    share_left = min(F64(tries - done) / F64(tries), 1.0 - F64(effort) / F64(most_effort))
+    temperature = first_temperature * share_left
     next = varied(current, answers, edit rng)
-    temperature = first_temperature * F64(tries - done) / F64(tries)
+    effort += next.effort
     is_accepted = if next.placements.size == current.placements.size {
       rng.float() < (F64(next.score() - current.score()) / temperature).exp()
     } else {
@@ -91,13 +83,16 @@ fn annealed(answers: [Answer], tries: Int, edit rng: random.Rng) -> Layout {
 }
 
 // The same answers, seed and tries always give the same puzzle.
-pub fn interlock(answers: [Answer], seed: Int, tries: Tries) -> Puzzle {
+pub fn interlock(answers: [Answer], seed: Int, tries: Tries?) -> Puzzle {
   require not answers.is_empty()
   claim result.supplied == answers
 
   layouts = parallel.filled_by(search_count, index => {
     var rng = random.stream(seed, index)
-    annealed(answers, tries.ceil_div(search_count), edit rng)
+    match tries {
+      some(count) => annealed(answers, count.ceil_div(search_count), Int.max_value(), edit rng)
+      none => annealed(answers, default_tries, default_effort, edit rng)
+    }
   })
 
   best = layouts.max_by(rank) else panic("there's at least one search")

@@ -93,7 +93,8 @@ test "thirty answers make a compact grid with plenty of crossings" {
   expect puzzle.crossing_count() >= 33
 }
 
-test "answers that could cross in a great many places get fewer tries" {
-  expect default_tries(party()) == 160_000
-  expect default_tries(listed("{"a".repeat(500)} {"a".repeat(501)}")) < 100
+test "a search stops once its effort is spent, however many tries it has left" {
+  answers = each(party(), listed("{"a".repeat(50)} {"a".repeat(51)}"))
+  var rng = random.new(1)
+  expect annealed(answers, Int.max_value(), 1_000_000, edit rng).placements.size == answers.size
 }
