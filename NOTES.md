@@ -8,7 +8,16 @@
 - **Is it a failure when an answer can't be placed?** Here it isn't: the puzzle is still made, the
   answer is named, and the exit code is 0.
 - **Do the numbers in the squares count as small print?** Here they don't. They're about 6 points
-  even on a party's puzzle, so the warning is only about the clues or the list of words.
+  even on a party's puzzle, so the warning is only about the clues or the list of words. The numbers
+  can fall to about 4 points before it's given, and the key's print is never warned about.
+- **Should answers lie side by side?** Here two only touch where they cross. So of AB, CD, AC and BD
+  two are left out, though all four would make a square. It only matters if many answers are short.
+- **Should other kinds of list be recognized?** Here everything before the colon or tab is the
+  answer, so "1. Apple: A fruit" gives 1APPLE, and in a fill-in "tea,A drink" gives TEAADRINK. A
+  row of headings becomes an answer, and a third column joins the clue. They could be refused, but
+  so would some real answers be.
+- **Which scripts have to work?** Across answers run from left to right, which is backwards in
+  Hebrew and Arabic. Most Hindi and Thai answers are refused, as their vowel signs get no square.
 
 ## Rules that must always hold
 1. Every run of two or more letters, across or down, is one of my answers, and none is there twice.
