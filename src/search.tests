@@ -31,6 +31,12 @@ fn overwritten(grid: Grid, letters: [Char], start: Square, direction: Direction)
   next
 }
 
+// A word may swallow a shorter one and spell it again elsewhere. That moves an answer, which is
+// more than adding one.
+fn keeps_each_entry(grid: Grid, puzzle: Puzzle) -> Bool {
+  puzzle.entries.all(entry => grid.run_from(entry.squares[0], entry.direction) == entry.squares)
+}
+
 // A search that gave up on most answers would keep every other rule.
 test "an answer is only left out if there's nowhere to add it" (
   first: ShortWord,
@@ -47,6 +53,7 @@ test "an answer is only left out if there's nowhere to add it" (
         for at in 0..answer.letters.size {
           start = square.moved(direction, -at)
           next = overwritten(puzzle.grid, answer.letters, start, direction) else continue
+          if not keeps_each_entry(next, puzzle) { continue }
           expect runs_in(next.picture()).sorted() != (runs + [answer.spelling()]).sorted()
         }
       }
