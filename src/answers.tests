@@ -39,6 +39,12 @@ test "a cell's second line isn't taken for another answer" {
   }
 }
 
+test "a line's number isn't part of its answer" {
+  [answer] = parse("1. Apple: A fruit", :required) else panic("one line")
+  expect answer.spelling() == "APPLE"
+  expect answer.typed == "Apple" and answer.enumeration() == "(5)"
+}
+
 test "blank lines, comments and a byte-order mark are skipped" {
   expect spellings("\u{feff}# Party\n\ncake\n \ntea") == ["CAKE", "TEA"]
 }

@@ -33,6 +33,42 @@ test "a list that can't be used is refused" with scenarios {
   })
 }
 
+test "a numbered list's numbers stay out of the grid" with scenarios {
+  with_tool(() => {
+    fruits = "1. Apple: A fruit\n2)\tPear: Another\nPlum: Purple\n10. Lemon: Sour\n"
+    expect run_command("- --tries 200", input: fruits) == CommandResult {
+      stdout: "P E A R . L\n. . P . . E\n. . P L U M\n. . L . . O\n. . E . . N\n\n"
+        + "Placed 4 of 4 answers in 6 by 5 squares, with 3 crossings.\n"
+        + "To save it as SVG, add --out FOLDER.\n",
+    }
+
+    expect run_command("-", input: "7.\t10 Downing Street\t\tA famous door\n") == CommandResult {
+      stdout: "1 0 D O W N I N G S T R E E T\n\n"
+        + "Placed 1 of 1 answer in 15 by 1 squares, with 0 crossings.\n"
+        + "To save it as SVG, add --out FOLDER.\n",
+    }
+  })
+}
+
+// Expects the list to be refused for both kinds of puzzle, with nothing saved.
+fn expect_refused(list: Str, message: Str) {
+  for options in ["", "--fill-in"] {
+    expect run_command("- -o sheets --tries 1 {options}", input: list) == refusal(1, message)
+    expect read_file("sheets/puzzle.svg") is none and read_file("sheets/key.svg") is none
+  }
+}
+
+test "a number with nothing after it is refused" with scenarios {
+  with_tool(() => {
+    expect_refused(
+      "3.14: Pi\n11. Tea: A drink\n12.\n",
+      "line 3: there's no answer after the number",
+    )
+    expect run_command("- --fill-in", input: "3.14\n11. Tea\n12.\n")
+      == refusal(1, "line 3: there's no answer after the number")
+  })
+}
+
 fn saved(name: Str) -> Text { read_file("sheets/{name}") else panic("{name} wasn't saved") }
 
 test "a puzzle and its key are saved, with the user's text escaped" with scenarios {
