@@ -255,3 +255,49 @@ test "each pasted row is read as its two cells, or is refused by its number" (
 
   expect parse(list, :optional).map(answer => (answer.typed, answer.clue)) == rows
 }
+
+// Each line that a test numbers is one of these, some of which have a mistake.
+table Row        | text: Str {
+  with_colon     | "Apple: A fruit"
+  without_clue   | "Plum"
+  two_cells      | "Pear\tAt 4:00"
+  lined_up       | "Tea\t\tA drink\t"
+  indented       | "  Lime: Green"
+  tab_indented   | "\tLemon: Sour"
+  ending_in_tab  | "Fig: Sweet\t"
+  decimal        | "3.14: Pi"
+  address        | "10 Downing Street: 1. A door"
+  year           | "1984: A novel"
+  unclosed_quote | " \"Gold"
+}
+
+table Numeral | text: Str {
+  dotted      | "1. "
+  bracketed   | "20) "
+  tabbed      | "3.\t"
+  zeros       | "007)\t"
+  no_break    | "4.\u{a0}"
+  huge        | "98765432109876543210. "
+}
+
+test "numbering any of the lines changes neither the answers nor a refusal" (
+  offered: List<(Row, Numeral?)>,
+  ending: Ending,
+  clues: Clues,
+) {
+  // A line with a mistake is tried and then left off, so that the list goes on growing.
+  var plain = each("", "\u{feff}", "# Fruit\n \n")
+  var numbered = copy plain
+  for (row, numeral) in offered.first_items(20) {
+    longer = "{plain}{row.text}{ending.text}"
+    longer_numbered = "{numbered}{numeral?.text else ""}{row.text}{ending.text}"
+    answers = parse(longer, clues) catch expected {
+      expect parse(longer_numbered, clues) fails refusal and refusal == expected
+      continue
+    }
+
+    expect parse(longer_numbered, clues) == answers
+    plain = longer
+    numbered = longer_numbered
+  }
+}
