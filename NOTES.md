@@ -13,7 +13,7 @@
 - **Should answers lie side by side?** Here two only touch where they cross. So of AB, CD, AC and BD
   two are left out, though all four would make a square. It only matters if many answers are short.
 - **Should other kinds of list be recognized?** Here everything before the colon or tab is the
-  answer, so "1. Apple: A fruit" gives 1APPLE, and in a fill-in "tea,A drink" gives TEAADRINK. A
+  answer, so in a fill-in "tea,A drink" gives TEAADRINK. A
   row of headings becomes an answer, and a third column joins the clue. They could be refused, but
   so would some real answers be.
 - **Which scripts have to work?** Across answers run from left to right, which is backwards in
@@ -40,6 +40,8 @@
 - It's also refused for a row whose cells would be misread: one with no answer before its tab, a
   colon inside its answer, or a quotation mark that opens a cell and isn't closed on that line. So a
   line can only be indented with a tab if no line has a tab in its middle.
+- A line's number may be indented, and any kind of space may follow it, such as a no-break space.
+  What follows a number is never a comment.
 - Placing one more answer always beats a tighter grid. The grid is never taller than it's wide.
 - Each clue ends with the lengths of its answer's words, as in (4, 5).
 - A fill-in has no numbers, and its list has only the words that were placed.

@@ -21,6 +21,7 @@ pub type Mistake =
   | empty_answer_cell
   | colon_in_answer_cell
   | unfinished_cell
+  | bare_number
 
 pub data BadLine { line_number: Int, mistake: Mistake }
 
@@ -33,6 +34,7 @@ pub fn Mistake.message(self) -> Text {
     :empty_answer_cell => "there's no answer before the tab"
     :colon_in_answer_cell => "the answer could end at the colon or at the tab (remove one)"
     :unfinished_cell => "a quotation mark isn't closed (a cell can't have a line break)"
+    :bare_number => "there's no answer after the number"
   }
 }
 
@@ -91,14 +93,19 @@ fn check_cells(line: Str) {
   }
 }
 
-fn parse_line(line: Str, clues: Clues) -> Answer {
+// A line of the list. Its text leaves out any number that it starts with, such as "1. ".
+data Line { text: Text, is_numbered: Bool }
+
+fn parse_line(line: Line, clues: Clues) -> Answer {
   claim if succeeds and clues is :required { not result.clue.is_empty() }
 
-  check_cells(line)
+  text = line.text
+  if line.is_numbered and text.is_empty() { fail Mistake.bare_number }
+  check_cells(text)
   separators = ascii_set(":\t")
-  (typed, clue) = match line.find_in(separators) {
-    some(at) => (single_spaced(line[..at]), single_spaced(line[at + 1..]))
-    none => (single_spaced(line), "")
+  (typed, clue) = match text.find_in(separators) {
+    some(at) => (single_spaced(text[..at]), single_spaced(text[at + 1..]))
+    none => (single_spaced(text), "")
   }
 
   characters = letters_of(typed)
@@ -113,24 +120,40 @@ fn parse_line(line: Str, clues: Clues) -> Answer {
   Answer { typed, letters, clue }
 }
 
+fn is_list_number(word: Str) -> Bool {
+  (digits, rest) = unicode.split_prefix_where(word, each => each.is_digit())
+  not digits.is_empty() and rest is "." | ")"
+}
+
+// The number takes one space or tab with it. Any other tab stays, as it may mark an empty cell.
+fn drop_number(line: Str) -> Line {
+  (indent, body) = unicode.split_prefix_where(line, each => each.is_space())
+  (word, rest) = unicode.split_prefix_where(body, each => not each.is_space())
+  if not is_list_number(word) { return Line { text: line, is_numbered: false } }
+  space_size = rest.chars.first()?.utf8_size() else 0
+  Line { text: indent + rest[space_size..], is_numbered: true }
+}
+
 // Returns the lines without the space around them. But in a list that has columns, a tab at either
 // end marks an empty cell, and is kept.
-fn lines_of(list: Str) -> List<Text> {
+fn lines_of(list: Str) -> List<Line> {
   // Some spreadsheets end their lines with a carriage return alone.
   text = list.trim_prefix("\u{feff}").replace("\r\n", "\n").replace("\r", "\n")
-  lines = text.lines()
-  has_columns = lines.any(line => unicode.trim(line).has('\t'))
+  lines = text.lines().map(drop_number)
+  has_columns = lines.any(line => unicode.trim(line.text).has('\t'))
   lines.map(line => {
-    keeps_tabs = has_columns and not unicode.trim(line).is_empty()
-    "{unicode.trim_where(line, each => each.is_space() and not (keeps_tabs and each == '\t'))}"
+    keeps_tabs = has_columns and not unicode.trim(line.text).is_empty()
+    trimmed =
+      unicode.trim_where(line.text, each => each.is_space() and not (keeps_tabs and each == '\t'))
+    Line { ..line, text: trimmed }
   })
 }
 
 // It takes a space after the #, so that an answer such as "#1 fan" isn't skipped without a word.
 fn is_comment(line: Str) -> Bool { line == "#" or line.starts_with("# ") }
 
-spec fn needs_answer(line: Str) -> Bool {
-  line != "" and line != "#" and not line.starts_with("# ")
+spec fn needs_answer(line: Line) -> Bool {
+  line.is_numbered or (line.text != "" and line.text != "#" and not line.text.starts_with("# "))
 }
 
 // Returns the list's answers in order, or fails at its first mistake.
@@ -180,7 +203,7 @@ pub fn parse(list: Str, clues: Clues) -> List<Answer> {
     }
 
     line_number = index + 1
-    if line.is_empty() or is_comment(line) { continue }
+    if not line.is_numbered and (line.text.is_empty() or is_comment(line.text)) { continue }
     answer = parse_line(line, clues) catch mistake { fail BadLine { line_number, mistake } }
     if line_numbers.get(answer.letters) is some(earlier) {
       fail BadLine { line_number, mistake: :repeats_line(earlier) }

@@ -45,6 +45,35 @@ test "a line's number isn't part of its answer" {
   expect answer.typed == "Apple" and answer.enumeration() == "(5)"
 }
 
+test "digits that aren't a line's number keep their squares" {
+  expect spellings("3.14\n10 Downing Street\n1984: A novel") == ["314", "10DOWNINGSTREET", "1984"]
+  expect spellings("1.Tea\n(2) Tea\n3a. Tea\n4.) Tea\n５. Tea\n6.1. Tea\n. Tea\n12.: Noon")
+    == ["1TEA", "2TEA", "3ATEA", "4TEA", "５TEA", "61TEA", "TEA", "12"]
+}
+
+test "a line has one number, which may be indented" {
+  expect spellings("2. 1. FC Köln\n  3. Tea\n\t4)\tCat") == ["1FCKÖLN", "TEA", "CAT"]
+}
+
+test "a numbered line is never skipped as blank or a comment" {
+  expect parse("tea\n12.{each("", " ", "\t\t")}", :optional) fails BadLine {
+    line_number: 2,
+    mistake: :bare_number,
+  }
+
+  expect parse("7. # of years", :optional) fails BadLine {
+    line_number: 1,
+    mistake: :unfit_character('#'),
+  }
+}
+
+test "a number doesn't hide that a row has no answer" {
+  expect parse("1.\tTea\tA drink\n{each("2.\t\tA pet", "\t2. A pet")}", :optional) fails BadLine {
+    line_number: 2,
+    mistake: :empty_answer_cell,
+  }
+}
+
 test "blank lines, comments and a byte-order mark are skipped" {
   expect spellings("\u{feff}# Party\n\ncake\n \ntea") == ["CAKE", "TEA"]
 }
