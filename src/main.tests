@@ -69,6 +69,24 @@ test "a number with nothing after it is refused" with scenarios {
   })
 }
 
+test "a spreadsheet's notes are refused" with scenarios {
+  with_tool(() => {
+    expect_refused(
+      "Apple\tA fruit\nPear\tAnother\task Sue\n",
+      "line 2: there's text in more than two columns (keep the answer and its clue)",
+    )
+  })
+}
+
+test "a spreadsheet's headings are refused" with scenarios {
+  with_tool(() => {
+    expect_refused(
+      "ANSWER\tClue\nApple\tA fruit\n",
+      "line 1: these look like headings (remove the line)",
+    )
+  })
+}
+
 fn saved(name: Str) -> Text { read_file("sheets/{name}") else panic("{name} wasn't saved") }
 
 test "a puzzle and its key are saved, with the user's text escaped" with scenarios {
