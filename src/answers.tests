@@ -1,5 +1,13 @@
 fn spellings(list: Str) -> List<Text> { parse(list, :optional).map(answer => answer.spelling()) }
 
+fn expect_refused(list: Str, line_number: Int, words: Str) {
+  for clues in Clues.all {
+    expect parse(list, clues) fails refusal
+      and refusal.line_number == line_number
+      and refusal.mistake.message().contains(words)
+  }
+}
+
 test "a line has an answer and a clue" {
   [answer] = parse("  Gold  watch :  Gift at 5:00,   sharp \r\n", :required) else panic("one line")
   expect answer.typed == "Gold watch"
@@ -283,6 +291,41 @@ test "each pasted row is read as its two cells, or is refused by its number" (
   }
 
   expect parse(list, :optional).map(answer => (answer.typed, answer.clue)) == rows
+}
+
+table LaterCell | text: Str | is_empty: Bool {
+  clue          | "At 4:00" | false
+  note          | "ask Sue" | false
+  query         | "?"       | false
+  missing       | ""        | true
+  spaces        | " \u{a0}" | true
+}
+
+test "however many cells a row has, its clue is just one of them, or it's refused" (
+  cells: List<LaterCell>,
+  numeral: Numeral?,
+) {
+  var list = "# Fruit\n{numeral?.text else ""}Pear", filled = List<Text>()
+  for cell in cells.first_items(8) {
+    list += "\t{cell.text}"
+    if not cell.is_empty { filled.push(cell.text) }
+    if filled.size > 1 {
+      expect_refused(list, 2, "columns")
+    } else {
+      expect parse(list, :optional).map(answer => answer.clue) == [filled.first() else ""]
+    }
+  }
+}
+
+test "headings are refused however they're written, and nothing else is taken for them" {
+  answer = each("Answer", "ANSWER", " answer ", "Answers", "Answer key", "Clue")
+  clue = each("Clue", "CLUE", " clue\t", "Clues", "A clue", "Answer")
+  list = "Tea: A drink\n{each("", "1.\t")}{answer}{each(":", "\t", ":\t\t")}{clue}"
+  if answer.trim().lower_ascii() == "answer" and clue.trim().lower_ascii() == "clue" {
+    expect_refused(list, 2, "headings")
+  } else {
+    expect parse(list, :required).size == 2
+  }
 }
 
 // Each line that a test numbers is one of these, some of which have a mistake.
