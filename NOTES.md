@@ -12,10 +12,6 @@
   can fall to about 4 points before it's given, and the key's print is never warned about.
 - **Should answers lie side by side?** Here two only touch where they cross. So of AB, CD, AC and BD
   two are left out, though all four would make a square. It only matters if many answers are short.
-- **Should other kinds of list be recognized?** Here everything before the colon or tab is the
-  answer, so in a fill-in "tea,A drink" gives TEAADRINK. A
-  row of headings becomes an answer, and a third column joins the clue. They could be refused, but
-  so would some real answers be.
 - **Which scripts have to work?** Across answers run from left to right, which is backwards in
   Hebrew and Arabic. Most Hindi and Thai answers are refused, as their vowel signs get no square.
 

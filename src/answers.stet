@@ -22,6 +22,8 @@ pub type Mistake =
   | colon_in_answer_cell
   | unfinished_cell
   | bare_number
+  | extra_columns
+  | headings
 
 pub data BadLine { line_number: Int, mistake: Mistake }
 
@@ -35,6 +37,8 @@ pub fn Mistake.message(self) -> Text {
     :colon_in_answer_cell => "the answer could end at the colon or at the tab (remove one)"
     :unfinished_cell => "a quotation mark isn't closed (a cell can't have a line break)"
     :bare_number => "there's no answer after the number"
+    :extra_columns => "there's text in more than two columns (keep the answer and its clue)"
+    :headings => "these look like headings (remove the line)"
   }
 }
 
@@ -76,15 +80,20 @@ pub fn Answer.enumeration(self) -> Text {
 
 fn single_spaced(text: Str) -> Text { unicode.words(text).join(" ") }
 
+fn has_text(cell: Str) -> Bool { not unicode.trim(cell).is_empty() }
+
+fn are_headings(typed: Str, clue: Str) -> Bool {
+  typed.equals_no_case_ascii("Answer") and clue.equals_no_case_ascii("Clue")
+}
+
 // A tab is what separates two cells that are pasted from a spreadsheet. This fails for a row that
 // would be read as something other than its cells.
 fn check_cells(line: Str) {
   cells = line.split('\t').list()
+  if cells.count(has_text) > 2 { fail Mistake.extra_columns }
   if cells.size > 1 {
     if cells[0].is_empty() { fail Mistake.empty_answer_cell }
-    if cells[0].cut(':').1 is some(rest) and not unicode.trim(rest).is_empty() {
-      fail Mistake.colon_in_answer_cell
-    }
+    if cells[0].cut(':').1 is some(rest) and has_text(rest) { fail Mistake.colon_in_answer_cell }
   }
 
   // A cell with a line break is pasted in quotes, and any quotes of its own are doubled.
@@ -108,6 +117,7 @@ fn parse_line(line: Line, clues: Clues) -> Answer {
     none => (single_spaced(text), "")
   }
 
+  if are_headings(typed, clue) { fail Mistake.headings }
   characters = letters_of(typed)
   for character in characters {
     if not unicode.is_letter(character) and not unicode.is_digit(character) {
