@@ -87,6 +87,25 @@ test "a spreadsheet's headings are refused" with scenarios {
   })
 }
 
+test "a soft hyphen and a zero-width space get no square" with scenarios {
+  with_tool(() => {
+    expect run_command("- --fill-in", input: "Re\u{ad}tire\u{200b}\n") == CommandResult {
+      stdout: "R E T I R E\n\nPlaced 1 of 1 answer in 6 by 1 squares, with 0 crossings.\n"
+        + "The fill-in has one solution, with 0 starter letters.\n"
+        + "To save it as SVG, add --out FOLDER.\n",
+    }
+  })
+}
+
+test "a character that's refused is named by its code" with scenarios {
+  with_tool(() => {
+    expect_refused(
+      "Re\u{2063}tire: Stop work\n",
+      "line 1: '\u{2063}' can't go in a square (write ANSWER: CLUE); its code is U+2063",
+    )
+  })
+}
+
 fn saved(name: Str) -> Text { read_file("sheets/{name}") else panic("{name} wasn't saved") }
 
 test "a puzzle and its key are saved, with the user's text escaped" with scenarios {
