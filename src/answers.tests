@@ -127,6 +127,45 @@ test "no quotation mark of any language gets a square, or is refused" {
   }
 }
 
+const invisibles = "\u{ad}\u{200b}\u{200c}\u{200d}\u{200e}\u{200f}\u{2060}\u{feff}"
+
+test "an invisible character changes nothing, wherever it is before the clue" {
+  start = each("Retire", " Gold  watch ", "nine-to-five", "Jose\u{301}", " 12. Tea", "3.14")
+  rest = each(": A clue", "\tA clue", "")
+  expected = parse("cat\n{start}{rest}", :optional)
+  for invisible in invisibles.chars {
+    for at in 0..=start.size {
+      if not start.is_boundary(at) { continue }
+      expect parse("cat\n{start[..at]}{invisible}{start[at..]}{rest}", :optional) == expected
+    }
+  }
+}
+
+test "an invisible character doesn't fill a cell or hide a mistake, and a clue keeps it" {
+  for invisible in invisibles.chars {
+    expect spellings("Tea:{invisible}\tA drink\t{invisible}") == ["TEA"]
+    expect parse("Tea: A{invisible}B", :required).map(answer => answer.clue) == ["A{invisible}B"]
+    expect_refused("Answer{invisible}\tClue {invisible}", 1, "headings")
+    expect_refused("12. {invisible}", 1, "after the number")
+    expect_refused("A{invisible}: One", 1, "two letters")
+    expect_refused("Tea: One\nT{invisible}ea: Two", 2, "already on line 1")
+  }
+}
+
+test "a character that's refused is given by the code that was typed" {
+  // Unicode's symbols, marks and controls include some that have a capital or another spelling.
+  ranges = unicode.category_ranges(each("S", "P", "M", "N", "Cc", "Cf")) else panic("a category")
+  for range in ranges.chunks(2) {
+    for code in range[0]..=range[1] {
+      _ = parse("1{character_at(code)}2", :optional) catch refusal {
+        if refusal.mistake is :unfit_character(_) {
+          expect refusal.mistake.message().ends_with("U+{code.to_radix(16, 4).upper_ascii()}")
+        }
+      }
+    }
+  }
+}
+
 test "an enumeration counts the squares of each word" {
   answers = parse("cake\nSt. John's\nnine - to-five", :optional)
   expect answers.map(answer => answer.enumeration()) == ["(4)", "(2, 5)", "(4, 2, 4)"]
