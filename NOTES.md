@@ -38,6 +38,8 @@
   line can only be indented with a tab if no line has a tab in its middle.
 - A line's number may be indented, and any kind of space may follow it, such as a no-break space.
   What follows a number is never a comment.
+- The invisible characters that an answer ignores are left off the key, and don't fill a cell or hide
+  a line's number or the headings. A clue keeps them.
 - Placing one more answer always beats a tighter grid. The grid is never taller than it's wide.
 - Each clue ends with the lengths of its answer's words, as in (4, 5).
 - A fill-in has no numbers, and its list has only the words that were placed.

@@ -5,7 +5,7 @@ import unicode
 pub type Letters = List<Char> where it.size >= 2
 
 pub data Answer {
-  typed: Text,  // The answer as the user wrote it.
+  typed: Text,  // The answer as the user wrote it, less any invisible characters.
   letters: Letters,
   clue: Text,
 }
@@ -30,7 +30,10 @@ pub data BadLine { line_number: Int, mistake: Mistake }
 pub fn Mistake.message(self) -> Text {
   match self {
     :too_short => "an answer needs at least two letters"
-    :unfit_character(character) => "'{character}' can't go in a square (write ANSWER: CLUE)"
+    :unfit_character(character) => {
+      code = Int(character).hex(4).upper_ascii()
+      "'{character}' can't go in a square (write ANSWER: CLUE); its code is U+{code}"
+    }
     :no_clue => "there's no clue (write ANSWER: CLUE)"
     :repeats_line(earlier) => "this answer is already on line {earlier}"
     :empty_answer_cell => "there's no answer before the tab"
@@ -80,10 +83,20 @@ pub fn Answer.enumeration(self) -> Text {
 
 fn single_spaced(text: Str) -> Text { unicode.words(text).join(" ") }
 
-fn has_text(cell: Str) -> Bool { not unicode.trim(cell).is_empty() }
+// Documents and web pages use these to say where a line may break, or which way it runs.
+fn is_invisible(character: Char) -> Bool {
+  character is '\u{ad}' | '\u{200b}'..='\u{200f}' | '\u{2060}' | '\u{feff}'
+}
+
+// Returns the words that a reader sees, with one space between them.
+fn as_seen(text: Str) -> Text {
+  single_spaced(unicode.split_where(text, is_invisible).join(""))
+}
+
+fn has_text(cell: Str) -> Bool { not as_seen(cell).is_empty() }
 
 fn are_headings(typed: Str, clue: Str) -> Bool {
-  typed.equals_no_case_ascii("Answer") and clue.equals_no_case_ascii("Clue")
+  typed.equals_no_case_ascii("Answer") and as_seen(clue).equals_no_case_ascii("Clue")
 }
 
 // A tab is what separates two cells that are pasted from a spreadsheet. This fails for a row that
@@ -102,6 +115,19 @@ fn check_cells(line: Str) {
   }
 }
 
+fn checked_letters(typed: Str) -> Letters {
+  characters = letters_of(typed)
+  for character in characters {
+    if not unicode.is_letter(character) and not unicode.is_digit(character) {
+      // The user can only search for what's in the list, such as ⅷ, and not for its capital.
+      source = typed.chars.first_where(each => letters_of("{each}").has(character))
+      fail Mistake.unfit_character(source else character)
+    }
+  }
+
+  Letters.of(characters) else fail Mistake.too_short
+}
+
 // A line of the list. Its text leaves out any number that it starts with, such as "1. ".
 data Line { text: Text, is_numbered: Bool }
 
@@ -109,23 +135,16 @@ fn parse_line(line: Line, clues: Clues) -> Answer {
   claim if succeeds and clues is :required { not result.clue.is_empty() }
 
   text = line.text
-  if line.is_numbered and text.is_empty() { fail Mistake.bare_number }
+  if line.is_numbered and not has_text(text) { fail Mistake.bare_number }
   check_cells(text)
   separators = ascii_set(":\t")
   (typed, clue) = match text.find_in(separators) {
-    some(at) => (single_spaced(text[..at]), single_spaced(text[at + 1..]))
-    none => (single_spaced(text), "")
+    some(at) => (as_seen(text[..at]), single_spaced(text[at + 1..]))
+    none => (as_seen(text), "")
   }
 
   if are_headings(typed, clue) { fail Mistake.headings }
-  characters = letters_of(typed)
-  for character in characters {
-    if not unicode.is_letter(character) and not unicode.is_digit(character) {
-      fail Mistake.unfit_character(character)
-    }
-  }
-
-  letters = Letters.of(characters) else fail Mistake.too_short
+  letters = checked_letters(typed)
   if clues is :required and clue.is_empty() { fail Mistake.no_clue }
   Answer { typed, letters, clue }
 }
@@ -137,9 +156,9 @@ fn is_list_number(word: Str) -> Bool {
 
 // The number takes one space or tab with it. Any other tab stays, as it may mark an empty cell.
 fn drop_number(line: Str) -> Line {
-  (indent, body) = unicode.split_prefix_where(line, each => each.is_space())
+  (indent, body) = unicode.split_prefix_where(line, each => each.is_space() or is_invisible(each))
   (word, rest) = unicode.split_prefix_where(body, each => not each.is_space())
-  if not is_list_number(word) { return Line { text: line, is_numbered: false } }
+  if not is_list_number(as_seen(word)) { return Line { text: line, is_numbered: false } }
   space_size = rest.chars.first()?.utf8_size() else 0
   Line { text: indent + rest[space_size..], is_numbered: true }
 }
