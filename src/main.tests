@@ -106,6 +106,18 @@ test "a character that's refused is named by its code" with scenarios {
   })
 }
 
+test "a Hebrew answer is refused, though a clue or a title may be in Hebrew" with scenarios {
+  with_tool(() => {
+    expect_refused(
+      "Peace: שלום in English\nעולם: World\n",
+      "line 2: an answer can't have Hebrew or Arabic letters, which run right to left",
+    )
+
+    expect run_command("- -o sheets --title עולם", input: "Peace: שלום").exit_code == 0
+    expect saved("puzzle.svg").contains(">עולם<") and saved("puzzle.svg").contains("שלום")
+  })
+}
+
 fn saved(name: Str) -> Text { read_file("sheets/{name}") else panic("{name} wasn't saved") }
 
 test "a puzzle and its key are saved, with the user's text escaped" with scenarios {
