@@ -127,6 +127,26 @@ test "no quotation mark of any language gets a square, or is refused" {
   }
 }
 
+test "any Hebrew or Arabic letter is refused in an answer, and kept in a clue" {
+  ranges = unicode.property_ranges(each("Hebrew", "Arabic")) else panic("it's a script")
+  for range in ranges.chunks(2) {
+    for code in range[0]..=range[1] {
+      letter = character_at(code)
+      if not unicode.is_letter(letter) { continue }
+      expect_refused("Te{letter}a: A drink", 1, "right to left")
+      expect parse("Tea: {letter}", :required).map(answer => answer.clue) == ["{letter}"]
+    }
+  }
+}
+
+test "a Hebrew or Arabic answer isn't refused for something that's no use mending" {
+  expect_refused(each("שָׁלוֹם: Peace", "سَلَام", "א: First", "&אב: Father"), 1, "right to left")
+}
+
+test "Arabic digits and the aleph of mathematics run left to right, and get squares" {
+  expect spellings("\u{661}\u{669}\n\u{2135}0") == ["\u{661}\u{669}", "\u{2135}0"]
+}
+
 const invisibles = "\u{ad}\u{200b}\u{200c}\u{200d}\u{200e}\u{200f}\u{2060}\u{feff}"
 
 test "an invisible character changes nothing, wherever it is before the clue" {
