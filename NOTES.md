@@ -12,8 +12,6 @@
   can fall to about 4 points before it's given, and the key's print is never warned about.
 - **Should answers lie side by side?** Here two only touch where they cross. So of AB, CD, AC and BD
   two are left out, though all four would make a square. It only matters if many answers are short.
-- **Which scripts have to work?** Across answers run from left to right, which is backwards in
-  Hebrew and Arabic. Most Hindi and Thai answers are refused, as their vowel signs get no square.
 
 ## Rules that must always hold
 1. Every run of two or more letters, across or down, is one of my answers, and none is there twice.
@@ -27,7 +25,8 @@
 7. The key is for the puzzle that's beside it.
 
 ## Other rules that a user would notice
-- A square holds one capital letter or digit, in any script. ß and ẞ become SS.
+- A square holds one digit, or one capital letter in any script but Hebrew and Arabic.
+  ß and ẞ become SS.
 - The punctuation that gets no square is dashes, quotation marks, apostrophes (Hawaiʻi's too) and
   . … , ! ? ¡ ¿ ( ).
 - A line ends at a line feed, a carriage return or both. Any other kind of break counts as a space.

@@ -24,6 +24,7 @@ pub type Mistake =
   | bare_number
   | extra_columns
   | headings
+  | right_to_left
 
 pub data BadLine { line_number: Int, mistake: Mistake }
 
@@ -42,6 +43,7 @@ pub fn Mistake.message(self) -> Text {
     :bare_number => "there's no answer after the number"
     :extra_columns => "there's text in more than two columns (keep the answer and its clue)"
     :headings => "these look like headings (remove the line)"
+    :right_to_left => "an answer can't have Hebrew or Arabic letters, which run right to left"
   }
 }
 
@@ -115,7 +117,13 @@ fn check_cells(line: Str) {
   }
 }
 
+// Across answers are written from the left, so these would be read backwards.
+fn is_right_to_left(character: Char) -> Bool {
+  unicode.is_letter(character) and unicode.script(character) is :hebrew | :arabic
+}
+
 fn checked_letters(typed: Str) -> Letters {
+  if typed.chars.any(is_right_to_left) { fail Mistake.right_to_left }
   characters = letters_of(typed)
   for character in characters {
     if not unicode.is_letter(character) and not unicode.is_digit(character) {
