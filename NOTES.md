@@ -1,10 +1,8 @@
 # Notes
 
 ## Open questions about the spec
-- **Is a line that has only invisible characters blank?** Here it isn't, since they're only ignored
-  in an answer. It's refused by its line, as too short.
-- **Should other scripts that run right to left be refused?** Here only Hebrew and Arabic are, so an
-  answer in Syriac, Thaana or N'Ko runs backwards across the grid.
+- **How big is a large-print title?** The ticket only says at least 16 points. Here it's 24, as on an
+  ordinary sheet, so its three lines hold about 130 characters.
 
 ## Rules that must always hold
 1. Every run of two or more letters, across or down, is one of my answers, and none is there twice.
@@ -20,6 +18,11 @@
 8. Numbering my answers changes nothing in the puzzle or its key.
 9. Each line that isn't blank or a comment becomes one answer, or the list is refused with a line's
    number.
+10. In large print, squares are at least 8 mm, their numbers 9 points and their letters 11. All other
+    text is at least 16 points, and margins are at least 10 mm, however long my list or its clues.
+11. Across a large-print puzzle's pages, each square, starter letter, and clue or word appears exactly
+    once, in full. No text runs into other text or off the paper, with rule 6's exception.
+12. All the sheets in my folder come from one run.
 
 ## Other rules that a user would notice
 - A square holds one digit, or one capital letter in any script but Hebrew and Arabic.
@@ -37,16 +40,28 @@
   What follows a number is never a comment.
 - The invisible characters that an answer ignores are left off the key, and don't fill a cell or hide
   a line's number or the headings. A clue keeps them.
+- A line of only spaces and those invisible characters is blank.
 - Answers touch only where they cross, and never lie side by side.
 - If an answer can't be placed, the puzzle is still made, and the exit code is 0.
 - Placing one more answer always beats a tighter grid. The grid is never taller than it's wide.
 - Each clue ends with the lengths of its answer's words, as in (4, 5).
 - A fill-in has no numbers, and its list has only the words that were placed. It has no starter
   letters if the words' lengths and crossings settle it.
-- The puzzle and the key are one page each. What doesn't fit is shrunk, never cut, and the program
-  says so if the puzzle's clues or words would be under 7 points. It doesn't warn about the numbers in
-  the squares, or about the key.
+- In ordinary print, the puzzle and the key are one page each. What doesn't fit is shrunk, never cut.
+  If the puzzle's clues or words would be under 7 points, the program says so, and suggests
+  --large-print. It doesn't warn about the numbers in the squares, or about the key.
 - A browser prints a sheet at full size on the paper that was chosen, with no margin of its own.
 - A clue with stacked accents, or in a script such as Arabic, has its lines further apart. A grid
   that shows a letter beyond A to Z has all its letters a little smaller.
-- Saving replaces any puzzle.svg and key.svg in the folder. If it fails, the old key may be gone.
+- In large print, a small grid gets bigger squares, up to 17 mm. A number of five digits is drawn
+  narrower, at its full height, to stay in its square.
+- Large-print text is in two columns, or in one if that keeps a fill-in's word or a key's answer on
+  one line. A key's answer that's wider than the page breaks at its spaces, and has a hyphen wherever
+  a word is broken. A word in a clue gets no hyphen.
+- Each large-print column keeps its first line for a heading. A clue that's taller than the rest of a
+  whole column starts straight after the clue before it, and has its number only once.
+- Each page of a large-print fill-in repeats its instructions.
+- Saving removes all the old sheets before it writes any, and writes the key last. So if it fails,
+  the folder may have only some of the old sheets, or only some of the new.
+- A link that has a sheet's name is removed, and what it leads to is left alone. A folder that has
+  one is never removed, and the save fails if it needs that name.
