@@ -95,7 +95,9 @@ fn as_seen(text: Str) -> Text {
   single_spaced(unicode.split_where(text, is_invisible).join(""))
 }
 
-fn has_text(cell: Str) -> Bool { not as_seen(cell).is_empty() }
+fn has_text(cell: Str) -> Bool {
+  cell.chars.any(each => not each.is_space() and not is_invisible(each))
+}
 
 fn are_headings(typed: Str, clue: Str) -> Bool {
   typed.equals_no_case_ascii("Answer") and as_seen(clue).equals_no_case_ascii("Clue")
@@ -171,17 +173,17 @@ fn drop_number(line: Str) -> Line {
   Line { text: indent + rest[space_size..], is_numbered: true }
 }
 
-// Returns the lines without the space around them. But in a list that has columns, a tab at either
-// end marks an empty cell, and is kept.
+// Returns the lines without the space around them, and with no text if they look blank. But in a
+// list that has columns, a tab at either end marks an empty cell, and is kept.
 fn lines_of(list: Str) -> List<Line> {
   // Some spreadsheets end their lines with a carriage return alone.
   text = list.trim_prefix("\u{feff}").replace("\r\n", "\n").replace("\r", "\n")
   lines = text.lines().map(drop_number)
-  has_columns = lines.any(line => unicode.trim(line.text).has('\t'))
+  has_columns = lines.any(line => has_text(line.text) and unicode.trim(line.text).has('\t'))
   lines.map(line => {
-    keeps_tabs = has_columns and not unicode.trim(line.text).is_empty()
+    if not has_text(line.text) { return Line { ..line, text: "" } }
     trimmed =
-      unicode.trim_where(line.text, each => each.is_space() and not (keeps_tabs and each == '\t'))
+      unicode.trim_where(line.text, each => each.is_space() and not (has_columns and each == '\t'))
     Line { ..line, text: trimmed }
   })
 }

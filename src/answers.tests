@@ -172,6 +172,18 @@ test "an invisible character doesn't fill a cell or hide a mistake, and a clue k
   }
 }
 
+test "a line of only spaces and invisible characters is blank" {
+  for invisible in invisibles.chars {
+    for blank in ["{invisible}", " {invisible}\u{a0}{invisible}", "{invisible}\t{invisible}"] {
+      expect spellings("Tea\tA drink\n{blank}\nCat\tA pet") == ["TEA", "CAT"]
+      expect_refused("{blank}\nA: One", 2, "two letters")
+
+      // Its tab doesn't give the list columns, so another line can still be indented with one.
+      expect spellings("\tTea\n{blank}") == ["TEA"]
+    }
+  }
+}
+
 test "a character that's refused is given by the code that was typed" {
   // Unicode's symbols, marks and controls include some that have a capital or another spelling.
   ranges = unicode.category_ranges(each("S", "P", "M", "N", "Cc", "Cf")) else panic("a category")
