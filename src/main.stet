@@ -1,5 +1,6 @@
 // The command itself. Only this module reads, prints or saves anything.
 import cli
+import file_details
 import io
 import system
 import ./answers { Answer, Clues }
@@ -7,8 +8,8 @@ import ./fill_in { FillIn }
 import ./page { Content, Page, Paper }
 import ./puzzle { Puzzle }
 import ./search
+import ./sheet_files { SheetFile }
 import ./sheets
-import ./svg
 
 // Makes a crossword from a list that has a line such as "Gold watch: A parting gift" for each
 // answer.
@@ -72,32 +73,53 @@ fn starter_summary(made: FillIn) -> Text {
   "The fill-in has one solution, with {count}.{doubt}\n"
 }
 
-fn puzzle_file(folder: Path) -> Path { "{folder}/puzzle.svg" }
-fn key_file(folder: Path) -> Path { "{folder}/key.svg" }
+fn file_in(folder: Path, name: Str) -> Path { "{folder}/{name}" }
 
-// An old key is removed first and the new one is saved last. So a run that stops partway never
-// leaves a puzzle beside the key to a different one.
-fn save(folder: Path, puzzle_page: Page, key_page: Page) {
-  claim never uses files except [io.make_folders, io.lock, io.remove, io.save]
-  claim before io.save(file, contents) {
-    if io.save.calls.size == 0 {
-      io.remove(key_file(folder)) returned _
-        and file == puzzle_file(folder)
-        and contents == svg.document(puzzle_page).bytes
-    } else {
-      io.save(puzzle_file(folder), _) returned _
-        and file == key_file(folder)
-        and contents == svg.document(key_page).bytes
+fn is_folder(path: Path) -> Bool { file_details.metadata(path, false)?.kind == :folder }
+
+// The names come sorted, so a key goes before its puzzle, and is never left by itself.
+fn remove_old_sheets(folder: Path) {
+  claim never uses files except [files.read, io.remove]
+  claim before io.remove(path, _) {
+    last io.list_names(folder) returned names and any name in names {
+      sheet_files.is_sheet_name(name) and path == file_in(folder, name)
     }
   }
 
-  claim if succeeds { io.save(key_file(folder), _) returned _ }
+  claim if succeeds {
+    last io.list_names(folder) returned names and every name in names {
+      not sheet_files.is_sheet_name(name)
+        or is_folder(file_in(folder, name)) returned true
+        or io.remove(file_in(folder, name)) returned _
+    }
+  }
+
+  for name in io.list_names(folder) {
+    if sheet_files.is_sheet_name(name) and not is_folder(file_in(folder, name)) {
+      io.remove(file_in(folder, name))
+    }
+  }
+}
+
+// Every old sheet is removed before any new one is saved. So a run that stops partway never leaves
+// its sheets beside another run's.
+fn save(folder: Path, files: [SheetFile]) {
+  claim never uses files except [files.read, io.make_folders, io.lock, remove_old_sheets, io.save]
+  claim before remove_old_sheets(_) { io.save never called }
+  claim before io.save(path, contents) {
+    remove_old_sheets(folder) returned _
+      and io.save never failed
+      and files.get(io.save.calls.size) is some(file)
+      and path == file_in(folder, file.name)
+      and contents == file.contents.bytes
+  }
+
+  claim if succeeds { io.save.calls.size == files.size and io.save never failed }
 
   io.make_folders(folder)
   _lock = io.lock("{folder}/")
-  io.remove(key_file(folder))
-  io.save(puzzle_file(folder), svg.document(puzzle_page))
-  io.save(key_file(folder), svg.document(key_page))
+  remove_old_sheets(folder)
+  for file in files { io.save(file_in(folder, file.name), file.contents) }
 }
 
 // Beyond this, text prints smaller than 7 points.
@@ -105,15 +127,16 @@ const most_legible_zoom = 1.43
 
 // Returns what to tell the user.
 fn save_sheets(sheet: Content, key: Content, options: Options, folder: Path) -> Text {
-  claim before save(_, puzzle_page, key_page) {
+  claim before sheet_files.ordinary(puzzle_page, key_page) {
     puzzle_page.draws(sheet.tiles) and key_page.draws(key.tiles)
   }
 
+  claim before save(_, files) { last sheet_files.ordinary returned made and made == files }
   claim if succeeds { save returned _ }
 
   puzzle_page = page.arrange(sheet, options.paper)
-  key_page = page.arrange(key, options.paper)
-  save(folder, puzzle_page, key_page) catch e { fail Failure.write_failed("{e}") }
+  files = sheet_files.ordinary(puzzle_page, page.arrange(key, options.paper))
+  save(folder, files) catch e { fail Failure.write_failed("{e}") }
   var message = "Saved puzzle.svg and key.svg."
   if puzzle_page.zoom > most_legible_zoom {
     message += "\nThe print is small. For full size, enlarge it {puzzle_page.zoom.to_fixed(1)} times."

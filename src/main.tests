@@ -1,5 +1,7 @@
 // These tests run the real main on a simulated machine.
-import server/scenarios { CommandResult, check_concurrent, read_file, run_command }
+import server/scenarios {
+  CommandResult, check_concurrent, main_host, read_file, run_command, write_file,
+}
 import ./samples { drawn, listed }
 
 const small_list = "Tea: A drink\nZoo bus: A ride\nCat: A pet\n"
@@ -137,6 +139,28 @@ test "a folder that can't be made is reported" with scenarios {
   with_tool(() => {
     outcome = run_command("list -o list --tries 40")
     expect outcome.exit_code == 3 and not outcome.stdout.contains("Saved")
+  })
+}
+
+test "a save removes every old sheet, and touches no other file" with scenarios {
+  old_sheets = "large-puzzle.html large-puzzle-1.svg large-puzzle-20.svg large-key-7.svg"
+  others = "large-puzzle-old.svg large-key-01.svg large-key-0.svg large-key-.svg large-key-+1.svg "
+    + "large-key-1a.svg large-key-\u{661}.svg large-key-1.svg.bak large-key.html my-puzzle.svg "
+    + "Large-key-1.svg puzzle-1.svg old/key.svg large-key-2.svg/notes"
+  with_tool(() => {
+    for name in "{old_sheets} {others}".words() { write_file("sheets/{name}", "Old") }
+    expect run_command("list -o sheets --tries 1").exit_code == 0
+    for name in old_sheets.words() { expect read_file("sheets/{name}") is none }
+    for name in others.words() { expect saved(name) == "Old" }
+  })
+}
+
+test "nothing is saved beside an old sheet that can't be removed" with scenarios {
+  with_tool(() => {
+    write_file("sheets/large-key-3.svg", "Old")
+    main_host().edit_disk(disk => { disk.denied = ["sheets/large-key-3.svg"] })
+    expect run_command("list -o sheets --tries 1").exit_code == 3
+    expect read_file("sheets/puzzle.svg") is none and read_file("sheets/key.svg") is none
   })
 }
 
