@@ -18,12 +18,16 @@ pub data Tile {
 pub data Item { label: Text = "", text: Text }
 pub data Section { heading: Text, items: List<Item> }
 
+// Large print keeps an answer on one line if it can, since its halves would look like two answers.
+pub type ItemKind = clue | answer
+
 pub data Content {
   title: Text,
   subtitle: Text,
   frame: Frame,
   tiles: List<Tile>,
   sections: List<Section>,
+  item_kind: ItemKind,
   least_column_width: F64,
 }
 

@@ -35,6 +35,7 @@ fn sample(title: Str, rows: Int, columns: Int, clues: [Text]) -> Content {
       Section { heading: "Across", items: items[..items.size / 2] },
       Section { heading: "Down", items: items[items.size / 2..] },
     ],
+    item_kind: :clue,
     least_column_width: 160.0,
   }
 }

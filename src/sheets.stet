@@ -142,6 +142,7 @@ pub fn crossword(puzzle: Puzzle, title: Str) -> Content {
     frame: puzzle.grid.frame(),
     tiles: numbered_tiles(puzzle),
     sections: across_and_down(puzzle, clue_of),
+    item_kind: :clue,
     least_column_width: clue_column_width,
   }
 }
@@ -185,6 +186,7 @@ pub fn fill_in(made: FillIn, title: Str) -> Content {
       Tile { square, letter: made.starters.get(square), is_starter: made.starters.has(square) }
     }),
     sections: words_by_length(made.puzzle.entries),
+    item_kind: :answer,
     least_column_width: column_width,
   }
 }
@@ -204,6 +206,7 @@ pub fn key(puzzle: Puzzle, title: Str) -> Content {
     tiles: numbered_tiles(puzzle)
       .map(tile => Tile { ..tile, letter: puzzle.grid.letters[tile.square] }),
     sections: across_and_down(puzzle, entry => entry.answer.typed) + [left_out],
+    item_kind: :answer,
     least_column_width: answer_column_width,
   }
 }

@@ -58,12 +58,13 @@ pub fn is_tall(text: Str) -> Bool {
   text.chars.any(character => character is '\u{1c4}'..='\u{36f}' | '\u{590}'..='\u{1fff}')
 }
 
-// Splits a row that's too wide between its characters.
-fn split_to_fit(row: Str, font_size: F64, width: F64) -> List<Text> {
+// Splits a row that's too wide between its characters. Each piece but the last ends in `hyphen`.
+fn split_to_fit(row: Str, font_size: F64, width: F64, hyphen: Str) -> List<Text> {
+  room = width - width_of(hyphen, font_size)
   var pieces = List<Text>(), piece = ""
   for character in unicode.graphemes(row) {
-    if not piece.is_empty() and width_of(piece + character, font_size) > width {
-      pieces.push(replace(edit piece, ""))
+    if not piece.is_empty() and width_of(piece + character, font_size) > room {
+      pieces.push(replace(edit piece, "") + hyphen)
     }
 
     piece += character
@@ -73,11 +74,15 @@ fn split_to_fit(row: Str, font_size: F64, width: F64) -> List<Text> {
   pieces
 }
 
-// Breaks lines at spaces, and inside any word that's too long for a line.
-pub fn wrap(text: Str, font_size: F64, width: F64) -> List<Text> {
+// Breaks lines at spaces, and inside any word that's too long for a line, where it puts `hyphen`.
+pub fn wrap(text: Str, font_size: F64, width: F64, hyphen: Str = "") -> List<Text> {
   rows = wrapping.at_spaces(text, width, word => width_of(word, font_size))
   rows.flat_map(row => {
-    if width_of(row, font_size) <= width { [row] } else { split_to_fit(row, font_size, width) }
+    if width_of(row, font_size) <= width {
+      [row]
+    } else {
+      split_to_fit(row, font_size, width, hyphen)
+    }
   })
 }
 

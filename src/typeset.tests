@@ -24,6 +24,12 @@ test "a line breaks at a space if it can, and inside a word if it must" {
   expect wrap("one two\u{a0}(3)", 10.0, 40.0) == ["one", "two\u{a0}(3)"]
 }
 
+test "a hyphen marks each break inside a word, and fits on the line" {
+  expect wrap("WWWW", 10.0, 40.0, "-") == ["WWWW"]
+  expect wrap("WWWWWWWW", 10.0, 40.0, "-") == ["WWW-", "WWW-", "WW"]
+  expect wrap("one WWWWW", 10.0, 40.0, "-") == ["one", "WWW-", "WW"]
+}
+
 table Piece | text: Str {
   space     | " "
   short     | "it"
