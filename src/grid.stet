@@ -47,6 +47,12 @@ pub fn Frame.including(self, square: Square) -> Frame {
   }
 }
 
+pub fn Frame.has(self, square: Square) -> Bool {
+  claim result == @holds(square)
+
+  @including(square) == self
+}
+
 pub spec fn Frame.holds(self, square: Square) -> Bool {
   @top_left.row <= square.row <= @bottom_right.row
     and @top_left.column <= square.column <= @bottom_right.column

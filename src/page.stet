@@ -7,6 +7,11 @@ pub table Paper | width: F64 | height: F64 {
   a4            | 595.3      | 841.9
 }
 
+pub table Print | margin: F64 {
+  ordinary      | 40.0
+  large         | 30.0
+}
+
 // What's shown in one square of the grid.
 pub data Tile {
   square: Square,
@@ -35,25 +40,33 @@ pub type Style = title | subtitle | heading | label | body | number | letter
 pub type Anchor = start | middle | end
 
 // One line of text, with its baseline at `y`.
-pub data Line { text: Text, x: F64, y: F64, size: F64, style: Style, anchor: Anchor = :start }
+pub data Line {
+  text: Text,
+  x: F64,
+  y: F64,
+  size: F64,
+  style: Style,
+  anchor: Anchor = :start,
+  narrowed_to: F64? = none,  // A width that it's squeezed into, at its full height.
+}
 
 pub data Cell { x: F64, y: F64, side: F64, is_starter: Bool }
 
 // A tint behind the grid. Without it, a gap with words all around would look like a square to fill.
-pub data Panel { x: F64, y: F64, width: F64, height: F64 }
+pub data Panel { x: F64, y: F64, width: F64, height: F64, corner_radius: Int = 8 }
 
 // A page is laid out on a sheet that's `zoom` times the size of the paper, and shrunk to print.
 pub data Page {
   paper: Paper,
   zoom: F64,
+  print: Print = :ordinary,
   panel: Panel? = none,
   cells: List<Cell> = [],
   lines: List<Line> = [],
 }
 
-const margin = 40.0
 const gutter = 16.0
-const title_size = 24.0
+pub const title_size = 24.0
 const body_size = 10.0
 const line_height = 12
 const tall_line_height = 14
@@ -85,11 +98,11 @@ spec fn are_prose(lines: [Line]) -> Bool {
 
 pub fn Page.width(self) -> F64 { @paper.width * @zoom }
 pub fn Page.height(self) -> F64 { @paper.height * @zoom }
-fn Page.left(self) -> F64 { margin * @zoom }
-fn Page.inner_width(self) -> F64 { @width() - 2.0 * @left() }
+pub fn Page.left(self) -> F64 { @print.margin * @zoom }
+pub fn Page.inner_width(self) -> F64 { @width() - 2.0 * @left() }
 
 // Adds centered lines below `top`, and returns where they end.
-fn Page.add_centered(edit self, text: Str, size: F64, style: Style, top: F64) -> F64 {
+pub fn Page.add_centered(edit self, text: Str, size: F64, style: Style, top: F64) -> F64 {
   claim if (old self).draws([]) and style is :title | :subtitle { @draws([]) }
 
   var bottom = top
@@ -110,26 +123,51 @@ fn Page.add_centered(edit self, text: Str, size: F64, style: Style, top: F64) ->
   bottom
 }
 
-fn Page.add_grid(edit self, content: Content, top: F64, side: F64) {
-  claim if (old self).draws([]) { @draws(content.tiles) }
+// The size of the text in a square, and how far down its baseline is, as shares of the side.
+data Marking { size: F64, baseline: F64 }
 
-  // A letter sits a little low, to clear the number. Accents such as those of Й and Ấ need more
-  // room.
-  may_have_accents = content.tiles.any(tile => tile.letter is some(letter) and letter > 'Z')
-  (letter_size, baseline) = if may_have_accents { (0.5, 0.85) } else { (0.56, 0.8) }
-  left = (@width() - side * F64(content.frame.width())) / 2.0
-  for at, tile in content.tiles {
-    invariant if (old self).draws([]) { @draws(content.tiles[..at]) }
+table number_marking(print: Print) -> Marking {
+  :ordinary => Marking { size: 0.29, baseline: 0.3 }
+  :large    => Marking { size: 0.4, baseline: 0.35 }
+}
 
-    x = left + side * F64(tile.square.column - content.frame.top_left.column)
-    y = top + side * F64(tile.square.row - content.frame.top_left.row)
+// A letter sits a little low, to clear the number. Accents such as those of Й and Ấ need more room.
+table letter_marking(print: Print, has_accents: Bool) -> Marking {
+  :ordinary | false => Marking { size: 0.56, baseline: 0.8 }
+  :ordinary | true  => Marking { size: 0.5, baseline: 0.85 }
+  :large    | false => Marking { size: 0.53, baseline: 0.86 }
+  :large    | true  => Marking { size: 0.48, baseline: 0.87 }
+}
+
+pub fn may_have_accents(tiles: [Tile]) -> Bool {
+  tiles.any(tile => tile.letter is some(letter) and letter > 'Z')
+}
+
+pub fn Page.add_grid(
+  edit self,
+  frame: Frame,
+  tiles: [Tile],
+  top: F64,
+  side: F64,
+  has_accents: Bool,
+) {
+  claim if (old self).draws([]) { @draws(tiles) }
+
+  numbers = number_marking(@print)
+  letters = letter_marking(@print, has_accents)
+  left = (@width() - side * F64(frame.width())) / 2.0
+  for at, tile in tiles {
+    invariant if (old self).draws([]) { @draws(tiles[..at]) }
+
+    x = left + side * F64(tile.square.column - frame.top_left.column)
+    y = top + side * F64(tile.square.row - frame.top_left.row)
     @cells.push(Cell { x, y, side, is_starter: tile.is_starter })
     if tile.number is some(number) {
       @lines.push(Line {
         text: "{number}",
         x: x + side * 0.07,
-        y: y + side * 0.3,
-        size: side * 0.29,
+        y: y + side * numbers.baseline,
+        size: side * numbers.size,
         style: :number,
       })
     }
@@ -138,8 +176,8 @@ fn Page.add_grid(edit self, content: Content, top: F64, side: F64) {
       @lines.push(Line {
         text: "{letter}",
         x: x + side * 0.5,
-        y: y + side * baseline,
-        size: side * letter_size,
+        y: y + side * letters.baseline,
+        size: side * letters.size,
         style: :letter,
         anchor: :middle,
       })
@@ -244,7 +282,8 @@ fn arranged_at(content: Content, paper: Paper, zoom: F64) -> Page? {
     height: panel_height,
   }
 
-  page.add_grid(content, panel_top + panel_padding, side)
+  has_accents = may_have_accents(content.tiles)
+  page.add_grid(content.frame, content.tiles, panel_top + panel_padding, side, has_accents)
   columns_top = panel_top + panel_height + gutter
   for line in columns.lines {
     invariant page.draws(content.tiles)

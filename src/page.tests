@@ -1,25 +1,4 @@
-data Bounds { left: F64, top: F64, right: F64, bottom: F64 }
-
-fn Line.bounds(self) -> Bounds {
-  width = typeset.width_of(@text, @size)
-  left = match @anchor {
-    :start => @x
-    :middle => @x - width / 2.0
-    :end => @x - width
-  }
-
-  Bounds { left, top: @y - @size * 0.8, right: left + width, bottom: @y + @size * 0.2 }
-}
-
-fn Cell.bounds(self) -> Bounds {
-  Bounds { left: @x, top: @y, right: @x + @side, bottom: @y + @side }
-}
-
-// Two neighboring cells share an edge, give or take a rounding error.
-fn Bounds.overlaps(self, other: Bounds) -> Bool {
-  min(@right, other.right) - max(@left, other.left) > 0.001
-    and min(@bottom, other.bottom) - max(@top, other.top) > 0.001
-}
+import ./bounds
 
 type Extent = Int where 1 <= it <= 60
 
@@ -53,7 +32,7 @@ test "every clue is on the paper in full, and nothing overlaps" (
   expect shown.join(" ") == clues.join(" ")
 
   outside_cells = page.lines.filter(line => line.style is not :number | :letter)
-  boxes = outside_cells.map(line => line.bounds()) + page.cells.map(cell => cell.bounds())
+  boxes = outside_cells.map(bounds.of_line) + page.cells.map(bounds.of_cell)
   edge = 36.0 * page.zoom  // Half an inch, which any printer can reach.
   for at, box in boxes {
     expect box.left >= edge and box.right <= page.width() - edge

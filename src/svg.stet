@@ -23,7 +23,7 @@ fn points(length: F64) -> Text { length.to_fixed(2) }
 
 fn panel_element(panel: Panel) -> Html {
   """
-    <rect x="{points(panel.x)}" y="{points(panel.y)}" width="{points(panel.width)}" height="{points(panel.height)}" rx="8" fill="{tint}"/>
+    <rect x="{points(panel.x)}" y="{points(panel.y)}" width="{points(panel.width)}" height="{points(panel.height)}" rx="{panel.corner_radius}" fill="{tint}"/>
     """
 }
 
@@ -35,7 +35,15 @@ fn cell_element(cell: Cell) -> Html {
     """
 }
 
+fn narrowed_line_element(line: Line, width: F64) -> Html {
+  """
+    <text class="{line.style.name}" x="{points(line.x)}" y="{points(line.y)}" font-size="{points(line.size)}" font-weight="{weight_of(line.style)}" text-anchor="{line.anchor.name}" fill="{color_of(line.style)}" textLength="{points(width)}" lengthAdjust="spacingAndGlyphs">{line.text}</text>
+
+    """
+}
+
 fn line_element(line: Line) -> Html {
+  if line.narrowed_to is some(width) { return narrowed_line_element(line, width) }
   """
     <text class="{line.style.name}" x="{points(line.x)}" y="{points(line.y)}" font-size="{points(line.size)}" font-weight="{weight_of(line.style)}" text-anchor="{line.anchor.name}" fill="{color_of(line.style)}">{line.text}</text>
 

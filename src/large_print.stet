@@ -1,0 +1,99 @@
+// Arranges a sheet in large print, on as many pages as it takes. Lengths are in points.
+import ./flow { Area, text_size }
+import ./page { Content, Page, Panel, Paper, Tile, may_have_accents, title_size }
+import ./parts { Part }
+import ./typeset
+
+const least_side = 23  // A little over 8 mm.
+const most_side = 48
+
+// A square of this size fits on either paper, even below the longest title.
+const grid_room = least_side * parts.most_squares
+const most_title_lines = 3
+const gap = 10.0  // Below a page's titles, and above its number.
+
+fn blank(paper: Paper) -> Page { Page { paper, zoom: 1.0, print: :large } }
+
+pub fn title_fits(title: Str, paper: Paper) -> Bool {
+  typeset.wrap(title, title_size, blank(paper).inner_width()).size <= most_title_lines
+}
+
+// Returns the biggest square that every part has room for.
+fn side_for(pieces: [Part]) -> Int {
+  var side = most_side
+  for part in pieces {
+    side = min(side, grid_room / max(part.frame.width(), part.frame.height()))
+  }
+
+  side
+}
+
+// A number of five digits is wider than its square, and mustn't be made smaller.
+fn narrow_long_numbers(edit sheet: Page, side: F64) {
+  room = side * 0.9
+  for edit line in sheet.lines {
+    if line.style is :number and typeset.width_of(line.text, line.size) > room {
+      line.narrowed_to = room
+    }
+  }
+}
+
+fn add_part(edit sheet: Page, part: Part, tiles: [Tile], top: F64, side: F64) {
+  // The tint ends exactly where the part does, to show where it joins the next.
+  (width, height) = (side * F64(part.frame.width()), side * F64(part.frame.height()))
+  sheet.panel = Panel { x: (sheet.width() - width) / 2.0, y: top, width, height, corner_radius: 0 }
+  own = tiles.filter(tile => part.frame.has(tile.square))
+  sheet.add_grid(part.frame, own, top, side, may_have_accents(tiles))
+  narrow_long_numbers(edit sheet, side)
+}
+
+// What every page starts as, and where its titles end.
+data Template { sheet: Page, top: F64 }
+
+fn Template.of(content: Content, paper: Paper) -> Template {
+  var sheet = blank(paper)
+  title_end = sheet.add_centered(content.title, title_size, :title, sheet.left())
+  top = sheet.add_centered(content.subtitle, text_size, :subtitle, title_end)
+  Template { sheet, top }
+}
+
+fn Template.footer_top(self) -> F64 { @sheet.height() - @sheet.left() - text_size * 1.3 }
+
+fn Template.grid_pages(self, content: Content) -> List<Page> {
+  pieces = parts.cut(content.frame)
+  side = F64(side_for(pieces))
+  pieces.map(part => {
+    var sheet = @sheet
+    position = if pieces.size > 1 { "Row {part.row}, column {part.column}" } else { "" }
+    top = sheet.add_centered(position, text_size, :subtitle, @top) + gap
+    add_part(edit sheet, part, content.tiles, top, side)
+    sheet
+  })
+}
+
+fn Template.text_pages(self, content: Content) -> List<Page> {
+  top = @top + gap
+  area = Area {
+    left: @sheet.left(),
+    top,
+    width: @sheet.inner_width(),
+    height: @footer_top() - gap - top,
+  }
+
+  flow.paginate(content.sections, content.item_kind, area)
+    .map(lines => Page { ..@sheet, lines: @sheet.lines + lines })
+}
+
+// Nothing is ever shrunk. The grid's parts come first, and then its clues or answers.
+pub fn arrange(content: Content, paper: Paper) -> List<Page> {
+  require title_fits(content.title, paper)
+
+  template = Template.of(content, paper)
+  var pages = template.grid_pages(content) + template.text_pages(content)
+  count = pages.size
+  for at, edit sheet in pages {
+    _ = sheet.add_centered("Page {at + 1} of {count}", text_size, :subtitle, template.footer_top())
+  }
+
+  pages
+}

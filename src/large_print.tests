@@ -1,0 +1,126 @@
+import ./bounds
+import ./fill_in { FillIn }
+import ./grid { Frame, Square }
+import ./page { Item, ItemKind, Section, Style }
+import ./samples
+import ./search
+import ./sheets
+
+const mm = 72.0 / 25.4
+
+// The grid has only two squares, in opposite corners.
+fn sample(width: Int, height: Int, clues: [Text] = ["Clue"], number: Int = 12) -> Content {
+  corners = [Square { row: -3, column: 5 }, Square { row: height - 4, column: width + 4 }]
+  Content {
+    title: "Title",
+    subtitle: "Answer key",
+    frame: Frame.around(corners[0]).including(corners[1]),
+    tiles: corners.map(square => Tile { square, number, letter: 'W' }),
+    sections: [
+      Section {
+        heading: "Couldn't place",
+        items: clues.map(text => Item { label: "{number}", text }),
+      },
+    ],
+    item_kind: :clue,
+    least_column_width: 160.0,
+  }
+}
+
+fn texts(sheet: Page, style: Style) -> List<Text> {
+  sheet.lines.filter(line => line.style == style).map(line => line.text)
+}
+
+fn captions(content: Content) -> List<Text> {
+  arrange(content, :letter).map(sheet => (texts(sheet, :title) + texts(sheet, :subtitle)).join("|"))
+}
+
+test "every page has the titles and its number, and a part says where it goes" {
+  expect captions(sample(23, 23))
+    == ["Title|Answer key|Page 1 of 2", "Title|Answer key|Page 2 of 2"]
+  expect captions(sample(25, 24)) == [
+    "Title|Answer key|Row 1, column 1|Page 1 of 5",
+    "Title|Answer key|Row 1, column 2|Page 2 of 5",
+    "Title|Answer key|Row 2, column 1|Page 3 of 5",
+    "Title|Answer key|Row 2, column 2|Page 4 of 5",
+    "Title|Answer key|Page 5 of 5",
+  ]
+}
+
+test "an empty part has a page, and the parts' edges match" {
+  pages = arrange(sample(25, 24), each(Paper.all))
+  expect pages.map(sheet => sheet.cells.map(cell => cell.side)) == [[40.0], [], [], [40.0], []]
+  expect pages.filter_map(sheet => sheet.panel).map(panel => (panel.width, panel.height))
+    == [(520.0, 480.0), (480.0, 480.0), (520.0, 480.0), (480.0, 480.0)]
+  expect pages.map(sheet => texts(sheet, :body).size) == [0, 0, 0, 0, 1]
+}
+
+// Returns a title of this many lines.
+fn title_of(line_count: Int) -> Text { List.filled(line_count, "W".repeat(23)).join(" ") }
+
+test "a title may have three lines" {
+  (paper, line_count) = (each(Paper.all), each(0..=5))
+  expect title_fits(title_of(line_count), paper) == (line_count <= 3)
+}
+
+fn expect_legible(sheet: Page) {
+  expect sheet.zoom == 1.0 and sheet.cells.all(cell => cell.side >= 8.0 * mm)
+  cells = sheet.cells.map(bounds.of_cell)
+  boxes = sheet.lines.map(bounds.of_line)
+  for at, line in sheet.lines {
+    box = boxes[at]
+    expect not boxes[..at].any(other => other.overlaps(box))
+    if line.style is :number | :letter {
+      expect line.size >= if line.style is :number { 9.0 } else { 11.0 }
+      expect cells.any(cell => {
+        cell.left < box.left
+          and box.right < cell.right
+          and cell.top < box.top
+          and box.bottom < cell.bottom
+      })
+    } else {
+      expect line.size >= 16.0 and not cells.any(cell => cell.overlaps(box))
+    }
+  }
+
+  for box in boxes + cells {
+    expect min(box.left, sheet.width() - box.right) >= 10.0 * mm
+    expect min(box.top, sheet.height() - box.bottom) >= 10.0 * mm
+  }
+}
+
+test "the biggest part fits below the longest titles, and any number fits in its square" {
+  content = sample(23, 23, number: each(1, 9999, 10_000, 100_000))
+  tallest = Content { ..content, title: title_of(3), subtitle: title_of(2) }
+  for sheet in arrange(tallest, each(Paper.all)) { expect_legible(sheet) }
+}
+
+type Extent = Int where 2 <= it <= 70
+type TitleLines = Int where 0 <= it <= 3
+
+test "nothing is too small, overlaps or is in the margin" (
+  paper: Paper,
+  title_lines: TitleLines,
+  width: Extent,
+  height: Extent,
+  item_kind: ItemKind,
+  lengths: List<(Extent, Extent)>,
+) {
+  clues = lengths.first_items(20)
+    .map(((words, letters)) => "Wide it ".repeat(words) + "m".repeat(letters))
+  content = Content { ..sample(width, height, clues), title: title_of(title_lines), item_kind }
+  pages = arrange(content, paper)
+  for sheet in pages { expect_legible(sheet) }
+  shown = pages.flat_map(sheet => texts(sheet, :body)).map(text => text.trim_suffix("-"))
+  expect shown.join("").replace(" ", "") == clues.join("").replace(" ", "")
+}
+
+test "the retirement example's puzzle takes three pages at most" {
+  puzzle = search.interlock(samples.party(), 1, 200)
+  for title in ["Crossword", title_of(3)] {
+    for paper in Paper.all {
+      expect arrange(sheets.crossword(puzzle, title), paper).size <= 3
+      expect arrange(sheets.fill_in(FillIn.of(puzzle), title), paper).size <= 3
+    }
+  }
+}
