@@ -5,7 +5,9 @@ import io
 import system
 import ./answers { Answer, Clues }
 import ./fill_in { FillIn }
-import ./page { Content, Page, Paper }
+import ./large_print
+import ./page { Content, Paper }
+import ./parts
 import ./puzzle { Puzzle }
 import ./search
 import ./sheet_files { SheetFile }
@@ -15,8 +17,9 @@ import ./sheets
 // answer.
 data Options {
   list: cli.FileOrDash,       // the answers and clues, or - for standard input
-  out: cli.File?,             // save puzzle.svg and key.svg in this folder
+  out: cli.File?,             // save the puzzle and its key in this folder, in place of any others
   fill_in: Bool,              // list the words in place of clues, which LIST may then leave out
+  large_print: Bool,          // use big squares and text, on as many pages as it takes
   title: Text = "Crossword",  // the heading of both sheets
   paper: Paper = :letter,     // the size of the sheets
   seed: Int = 1,              // another number gives another grid
@@ -34,11 +37,13 @@ Options is cli.Cli {
 
 // The rules about saving are on `save` and `run`, so there's to be no other way to write a file.
 claim never uses files except [files.read, save]
-claim never uses save except [save_sheets]
+claim never uses save except [save_ordinary, save_large]
+claim never uses save_ordinary except [save_sheets]
+claim never uses save_large except [save_sheets]
 claim never uses save_sheets except [run]
 
 // The ways that a run can fail. Each holds the message for the user.
-type Failure = bad_list(Text) | read_failed(Text) | write_failed(Text)
+type Failure = bad_list(Text) | bad_option(Text) | read_failed(Text) | write_failed(Text)
 
 fn read_answers(list: Path?, clues: Clues) -> List<Answer> {
   bytes = io.reader_or_stdin(list).read_all() catch e { fail Failure.read_failed("{e}") }
@@ -125,8 +130,7 @@ fn save(folder: Path, files: [SheetFile]) {
 // Beyond this, text prints smaller than 7 points.
 const most_legible_zoom = 1.43
 
-// Returns what to tell the user.
-fn save_sheets(sheet: Content, key: Content, options: Options, folder: Path) -> Text {
+fn save_ordinary(sheet: Content, key: Content, paper: Paper, folder: Path) -> Text {
   claim before sheet_files.ordinary(puzzle_page, key_page) {
     puzzle_page.draws(sheet.tiles) and key_page.draws(key.tiles)
   }
@@ -134,15 +138,50 @@ fn save_sheets(sheet: Content, key: Content, options: Options, folder: Path) -> 
   claim before save(_, files) { last sheet_files.ordinary returned made and made == files }
   claim if succeeds { save returned _ }
 
-  puzzle_page = page.arrange(sheet, options.paper)
-  files = sheet_files.ordinary(puzzle_page, page.arrange(key, options.paper))
-  save(folder, files) catch e { fail Failure.write_failed("{e}") }
+  puzzle_page = page.arrange(sheet, paper)
+  files = sheet_files.ordinary(puzzle_page, page.arrange(key, paper))
+  save(folder, files)
   var message = "Saved puzzle.svg and key.svg."
   if puzzle_page.zoom > most_legible_zoom {
     message += "\nThe print is small. For full size, enlarge it {puzzle_page.zoom.to_fixed(1)} times."
+    message += "\nOr add --large-print."
   }
 
   message
+}
+
+fn save_large(sheet: Content, key: Content, paper: Paper, folder: Path) -> Text {
+  puzzle_pages = large_print.arrange(sheet, paper)
+  key_pages = large_print.arrange(key, paper)
+  save(folder, sheet_files.large(sheet.title, puzzle_pages, key_pages))
+  var message =
+    "Saved the puzzle on {puzzle_pages.size} pages and the key on {key_pages.size} pages.\n"
+  part_count = parts.cut(sheet.frame).size
+  if part_count > 1 {
+    message += "The grid is in {part_count} parts, to be joined.\n"
+  }
+
+  message + "To print the puzzle, open large-puzzle.html."
+}
+
+// Returns what to tell the user.
+fn save_sheets(sheet: Content, key: Content, options: Options, folder: Path) -> Text {
+  claim if options.large_print { save_ordinary never called } else { save_large never called }
+  claim before save_ordinary(first, second, _, _) {
+    identical(first, sheet) and identical(second, key)
+  }
+
+  claim before save_large(first, second, _, _) {
+    identical(first, sheet) and identical(second, key)
+  }
+
+  claim if succeeds { save returned _ }
+
+  if options.large_print {
+    save_large(sheet, key, options.paper, folder)
+  } else {
+    save_ordinary(sheet, key, options.paper, folder)
+  }
 }
 
 fn run(options: Options) {
@@ -174,6 +213,10 @@ fn run(options: Options) {
     every FillIn.of(_, _) returned made { report.contains(starter_summary(made)) }
   }
 
+  if options.large_print and not large_print.title_fits(options.title, options.paper) {
+    fail Failure.bad_option("the title needs more than three lines in large print (shorten it)")
+  }
+
   supplied = read_answers(options.list.path(), if options.fill_in { :optional } else { :required })
   puzzle = search.interlock(supplied, options.seed, options.tries)
   var report = summary(puzzle)
@@ -186,7 +229,10 @@ fn run(options: Options) {
   }
 
   report += match options.out {
-    some(folder) => save_sheets(sheet, sheets.key(puzzle, options.title), options, folder.path())
+    some(folder) => {
+      key = sheets.key(puzzle, options.title)
+      save_sheets(sheet, key, options, folder.path()) catch e { fail Failure.write_failed("{e}") }
+    }
     none => "To save it as SVG, add --out FOLDER."
   }
 
@@ -203,7 +249,7 @@ fn main() -> u8 {
   run(options) catch failure {
     return match failure {
       :bad_list(message) => report_error(1, message)
-      :read_failed(message) => report_error(2, message)
+      :bad_option(message) | :read_failed(message) => report_error(2, message)
       :write_failed(message) => report_error(3, message)
     }
   }

@@ -14,6 +14,17 @@ pub fn ordinary(puzzle: Page, key: Page) -> List<SheetFile> {
   ]
 }
 
+fn numbered(prefix: Str, pages: [Page]) -> List<SheetFile> {
+  List.filled_by(pages.size, at => {
+    SheetFile { name: "{prefix}{at + 1}.svg", contents: svg.document(pages[at]) }
+  })
+}
+
+pub fn large(title: Str, puzzle: [Page], key: [Page]) -> List<SheetFile> {
+  booklet = SheetFile { name: "large-puzzle.html", contents: svg.booklet(title, puzzle) }
+  numbered("large-puzzle-", puzzle) + [booklet] + numbered("large-key-", key)
+}
+
 // Pages count from 1, with no leading zero.
 fn is_page_name(name: Str, prefix: Str) -> Bool {
   number = name.strip_prefix(prefix)?.strip_suffix(".svg") else return false

@@ -1,4 +1,4 @@
-// Writes a page as SVG.
+// Writes a page as SVG, or several as one web page.
 import markup
 import ./page { Cell, Line, Page, Panel, Paper, Style }
 import ./typeset
@@ -56,13 +56,13 @@ table print_rule(paper: Paper) -> Html {
   :a4     => "<style>@page \{ size: A4; margin: 0 }</style>"
 }
 
-pub fn document(page: Page) -> Text {
+fn image(page: Page) -> Html {
   width = points(page.width())
   height = points(page.height())
   panel: Html = if page.panel is some(shown) { panel_element(shown) } else { "" }
   cells = page.cells.map(cell_element)
   lines = page.lines.map(line_element)
-  image: Html = """
+  """
     <svg xmlns="http://www.w3.org/2000/svg" width="{points(page.paper.width)}pt" height="{points(page.paper.height)}pt" viewBox="0 0 {width} {height}" font-family="{typeset.font_family}">
     {print_rule(page.paper)}
     <rect width="{width}" height="{height}" fill="white"/>
@@ -72,5 +72,38 @@ pub fn document(page: Page) -> Text {
     {lines}</svg>
 
     """
-  image.xml()
+}
+
+pub fn document(page: Page) -> Text { image(page).xml() }
+
+// A browser rounds the paper's size. Each page is clipped to that, so that the edge of its margin
+// can't spill onto another sheet, or have them all shrunk to fit.
+const booklet_style: Html = """
+  <style>
+  body \{ margin: 0 }
+  svg \{ display: block }
+  @media print \{
+    section \{ height: 100vh; overflow: hidden }
+    section + section \{ break-before: page }
+  }
+  </style>
+  """
+
+// Returns a web page that needs no other file, and prints each of these on a sheet of its own.
+pub fn booklet(title: Str, pages: [Page]) -> Text {
+  sheets: List<Html> = pages.map(page => "<section>{image(page)}</section>\n")
+  html: Html = """
+    <!doctype html>
+    <html>
+    <head>
+    <meta charset="utf-8">
+    <title>{title}</title>
+    {booklet_style}
+    </head>
+    <body>
+    {sheets}</body>
+    </html>
+
+    """
+  html.xml()  // A control character becomes the same symbol as in the page's own file.
 }
