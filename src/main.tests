@@ -326,3 +326,41 @@ test "a title that's too long for large print is refused, and nothing is removed
     expect saved_names() == ["key.svg", "puzzle.svg"]
   })
 }
+
+// Its grid is in two parts, so it has more pages than the small list.
+const wide_list = "Congratulations, Elizabeth: What the cake says"
+
+test "whatever fails, the sheets in the folder come from one run" with scenarios {
+  (earlier, later) =
+    each(("--large-print", "--large-print"), ("--large-print", ""), ("", "--large-print"))
+  with_tool(() => {
+    expect run_command("- -o sheets --tries 1 --title Old {earlier}", input: wide_list).exit_code
+      == 0
+    outcome = simulate(() => run_command("list -o sheets --tries 1 --title New {later}"))
+    are_new = saved_names().map(name => saved(name).contains(">New<"))
+    expect not (are_new.has(true) and are_new.has(false))
+    if outcome.exit_code == 0 {
+      expect are_new == List.filled(if later == "" { 2 } else { 5 }, true)
+    }
+  })
+}
+
+test "a large-print page that can't be saved is reported, and no old sheet is left" with scenarios {
+  with_tool(() => {
+    expect run_command("list -o sheets --tries 1").exit_code == 0
+    write_file("sheets/large-puzzle-2.svg/notes", "Mine")
+    outcome = run_command("list -o sheets --tries 1 --large-print")
+    expect outcome.exit_code == 3 and outcome.stdout == ""
+    expect saved_names() == ["large-puzzle-1.svg", "large-puzzle-2.svg/notes"]
+  })
+}
+
+test "a run in large print takes turns with another" with scenarios {
+  with_tool(() => {
+    check_concurrent(
+      "- -o sheets --tries 1 --large-print",
+      "list -o sheets --tries 1 {each("", "--large-print")}",
+      first_input: wide_list,
+    )
+  })
+}
