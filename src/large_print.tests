@@ -5,6 +5,7 @@ import ./page { Item, ItemKind, Section, Style }
 import ./samples
 import ./search
 import ./sheets
+import ./svg
 
 const mm = 72.0 / 25.4
 
@@ -93,6 +94,13 @@ test "the biggest part fits below the longest titles, and any number fits in its
   content = sample(23, 23, number: each(1, 9999, 10_000, 100_000))
   tallest = Content { ..content, title: title_of(3), subtitle: title_of(2) }
   for sheet in arrange(tallest, each(Paper.all)) { expect_legible(sheet) }
+}
+
+test "a number is only narrowed once it has five digits" {
+  number = each(9999, 10_000)
+  image = svg.document(arrange(sample(23, 23, number: number), :a4)[0])
+  expect image.contains("textLength") == (number == 10_000)
+  expect image.contains(`textLength="20.70" lengthAdjust="spacingAndGlyphs">`) == (number == 10_000)
 }
 
 type Extent = Int where 2 <= it <= 70

@@ -35,17 +35,12 @@ fn cell_element(cell: Cell) -> Html {
     """
 }
 
-fn narrowed_line_element(line: Line, width: F64) -> Html {
-  """
-    <text class="{line.style.name}" x="{points(line.x)}" y="{points(line.y)}" font-size="{points(line.size)}" font-weight="{weight_of(line.style)}" text-anchor="{line.anchor.name}" fill="{color_of(line.style)}" textLength="{points(width)}" lengthAdjust="spacingAndGlyphs">{line.text}</text>
-
-    """
-}
-
 fn line_element(line: Line) -> Html {
-  if line.narrowed_to is some(width) { return narrowed_line_element(line, width) }
+  // An attribute is left out if its value is none.
+  length = line.narrowed_to.map(points)
+  adjust: Text? = if length is none { none } else { "spacingAndGlyphs" }
   """
-    <text class="{line.style.name}" x="{points(line.x)}" y="{points(line.y)}" font-size="{points(line.size)}" font-weight="{weight_of(line.style)}" text-anchor="{line.anchor.name}" fill="{color_of(line.style)}">{line.text}</text>
+    <text class="{line.style.name}" x="{points(line.x)}" y="{points(line.y)}" font-size="{points(line.size)}" font-weight="{weight_of(line.style)}" text-anchor="{line.anchor.name}" fill="{color_of(line.style)}" textLength="{length}" lengthAdjust="{adjust}">{line.text}</text>
 
     """
 }
