@@ -53,7 +53,10 @@ data Template { sheet: Page, top: F64 }
 fn Template.of(content: Content, paper: Paper) -> Template {
   var sheet = blank(paper)
   title_end = sheet.add_centered(content.title, title_size, :title, sheet.left())
-  top = sheet.add_centered(content.subtitle, text_size, :subtitle, title_end)
+
+  // A fill-in's instructions would otherwise leave two words on a line by themselves.
+  sentences = content.subtitle.replace(". ", ".\n")
+  top = sheet.add_centered(sentences, text_size, :subtitle, title_end)
   Template { sheet, top }
 }
 

@@ -48,6 +48,11 @@ test "every page has the titles and its number, and a part says where it goes" {
   ]
 }
 
+test "instructions have a line for each sentence" {
+  content = Content { ..sample(5, 5), subtitle: "Fit each word. There's one way." }
+  expect captions(content)[0] == "Title|Fit each word.|There's one way.|Page 1 of 2"
+}
+
 test "an empty part has a page, and the parts' edges match" {
   pages = arrange(sample(25, 24), each(Paper.all))
   expect pages.map(sheet => sheet.cells.map(cell => cell.side)) == [[40.0], [], [], [40.0], []]
