@@ -10,7 +10,8 @@ const most_side = 48
 // A square of this size fits on either paper, even below the longest title.
 const grid_room = least_side * parts.most_squares
 const most_title_lines = 3
-const gap = 10.0  // Below a page's titles, and above its number.
+const accent_room = 3.0  // Keeps a title's Ẳ out of the margin.
+const gap = 10.0         // Below a page's titles, and above its number.
 
 fn blank(paper: Paper) -> Page { Page { paper, zoom: 1.0, print: :large } }
 
@@ -52,7 +53,7 @@ data Template { sheet: Page, top: F64 }
 
 fn Template.of(content: Content, paper: Paper) -> Template {
   var sheet = blank(paper)
-  title_end = sheet.add_centered(content.title, title_size, :title, sheet.left())
+  title_end = sheet.add_centered(content.title, title_size, :title, sheet.left() + accent_room)
 
   // A fill-in's instructions would otherwise leave two words on a line by themselves.
   sentences = content.subtitle.replace(". ", ".\n")

@@ -16,6 +16,8 @@ import zlib
 BROWSER = shutil.which("chromium") or shutil.which("google-chrome")
 ROUNDING = 0.25  # In points. The browser rounds each letter's outline.
 GUTTER = 16
+MM = 72 / 25.4
+PAPERS = {"letter": (612, 792), "a4": (595.3, 841.9)}
 
 # A line's width is the room that the browser gives it, and its height is that of its ink.
 MEASURE = """<script>
@@ -44,11 +46,11 @@ Sheet = collections.namedtuple("Sheet", "paper panel cells lines")
 
 
 def made(clues, *options):
-    """Returns the SVG of the puzzle and of its key."""
+    """Returns the SVG of each of the puzzle's pages, and then of its key's."""
     lines = "".join(f"{word}: {clue}\n" for word, clue in clues.items())
     command = [os.environ["PROGRAM"], "-", "--out", "sheets", "--tries", "1", *options]
     subprocess.run(command, input=lines.encode(), stdout=subprocess.DEVNULL, check=True)
-    return [pathlib.Path("sheets", name).read_text("utf-8") for name in ["puzzle.svg", "key.svg"]]
+    return [file.read_text("utf-8") for name in ["puzzle", "key"] for file in pathlib.Path("sheets").glob(f"*{name}*.svg")]
 
 
 def browse(file, option):
@@ -62,7 +64,7 @@ def measured(documents):
     shown = browse(page, "--dump-dom")
     sheets = json.loads(html.unescape(shown.split("<body>")[1].split("</body>")[0]))
     assert len(sheets) == len(documents)
-    return [Sheet(Box(*paper), Box(*panel), [Box(*cell) for cell in cells], [Box(*line) for line in lines])
+    return [Sheet(Box(*paper), panel and Box(*panel), [Box(*cell) for cell in cells], [Box(*line) for line in lines])
             for paper, panel, cells, lines in sheets]
 
 
@@ -75,29 +77,44 @@ def is_inside(a, b, margin=0):
     return min(a.left - b.left, a.top - b.top, b.right - a.right, b.bottom - a.bottom) >= margin - ROUNDING
 
 
-def check_nothing_collides(sheet):
-    half_an_inch = sheet.paper.right / 17
+def check_nothing_collides(sheet, margin):
+    assert sheet.panel or not sheet.cells
     for at, line in enumerate(sheet.lines):
-        assert is_inside(line, sheet.paper, half_an_inch), line
+        assert is_inside(line, sheet.paper, margin), line
         if line.kind in ["number", "letter"]:
             assert any(is_inside(line, cell) for cell in sheet.cells), line
-        else:
+        elif sheet.panel:
             assert not overlap(line, sheet.panel), line
         for other in sheet.lines[:at]:
             assert not overlap(line, other), (line, other)
 
 
-def check_whole_sheets():
+def awkward_sheets(title_length, *print_size):
     words = ["Mmmmmmmmmmmmmmm", "Wow wow wow wow wow", "Œuvre", "Æon", "Ångström", "Émile", "Щит", "Swim", "Jamb"]
     documents = []
     for text in ["WAVY milk, fjord (jig) ", "œ", "Phở ở Huế ", "ẪgỆjẲ ", "Ещё щи ", "شششش أي ", "☎️1️⃣🎉", "\x01", "𝓜𝓶", "⟶"]:
         clues = {word: (text * 150)[:40 + 15 * at] for at, word in enumerate(words)}
         for options in [[], ["--fill-in", "--paper", "a4"]]:
-            documents += made(clues, "--title", (text * 70)[:70], *options)
+            documents += made(clues, "--title", (text * 70)[:title_length], *options, *print_size)
     for first in "WQÅÉЙẲẬỞǄ":  # Each of these shares its square with a long number.
-        documents += made({first + "".join(rest): "Clue" for rest in itertools.product("AEST", repeat=3)})
+        documents += made({first + "".join(rest): "Clue" for rest in itertools.product("AEST", repeat=3)}, *print_size)
+    return documents
+
+
+def check_whole_sheets():
+    for sheet in measured(awkward_sheets(70)):
+        check_nothing_collides(sheet, sheet.paper.right / 17)  # Half an inch.
+
+
+def check_large_print():
+    documents = awkward_sheets(36, "--large-print")  # Of the widest characters, that's three lines.
+    for options in [[], ["--fill-in"]]:
+        clues = {"W" * 80: "jiffy " * 500, "Wax": "f" * 900} | {chr(0x4E00 + at) * 2: "Left out" for at in range(60)}
+        documents += made(clues, "--large-print", "--paper", "a4", *options)
+    assert any("place (continued)" in document for document in documents)  # The longest heading.
+    assert any("W-<" in document for document in documents)
     for sheet in measured(documents):
-        check_nothing_collides(sheet)
+        check_nothing_collides(sheet, 10 * MM)
 
 
 def characters():
@@ -129,35 +146,47 @@ def check_each_width():
     assert not spilled, f"{len(spilled)} are wider than they're measured: {''.join(spilled)!r}"
 
 
-def printed(document):
+def printed(document, name="sheet.svg"):
     """Returns the PDF that the browser prints, with none of its settings changed."""
-    sheet, pdf = pathlib.Path("sheet.svg").resolve(), pathlib.Path("sheet.pdf").resolve()
+    sheet, pdf = pathlib.Path(name).resolve(), pathlib.Path("sheet.pdf").resolve()
     sheet.write_text(document, "utf-8")
     pdf.unlink(missing_ok=True)
     browse(sheet, f"--print-to-pdf={pdf}")
     return pdf.read_bytes()
 
 
-def printed_scale(pdf):
-    """Returns the points on paper for each unit of the SVG. The page's drawing starts by scaling to
-    the printer's dots, and then to those units."""
+def printed_scales(pdf):
+    """Returns the points on paper for each unit of the SVG, page by page. A page's drawing starts by
+    scaling to the printer's dots, and then to those units."""
     streams = re.findall(rb"/FlateDecode[^>]*>> stream\n(.*?)\nendstream", pdf, re.S)
-    drawing = next(stream for stream in map(zlib.decompress, streams) if b" cm\n" in stream)
-    to_dots, to_units = re.findall(rb"^(\S+) 0 0 \S+ \S+ \S+ cm$", drawing, re.M)[:2]
-    return float(to_dots) * float(to_units)
+    drawings = [stream for stream in map(zlib.decompress, streams) if b" cm\n" in stream]
+    factors = [re.findall(rb"^(\S+) 0 0 \S+ \S+ \S+ cm$", drawing, re.M)[:2] for drawing in drawings]
+    return [float(to_dots) * float(to_units) for to_dots, to_units in factors]
 
 
 def check_printing():
     """Every sheet prints as one page of the paper that was asked for, at the size that it states."""
     small, shrunk = {"Tea": "A drink", "Cat": "A pet"}, {"T" * 40: "A long line", "Cat": "A pet"}
-    for paper, (width, height) in {"letter": (612, 792), "a4": (595.3, 841.9)}.items():
+    for paper, (width, height) in PAPERS.items():
         for document in made(small, "--paper", paper) + made(shrunk, "--paper", paper, "--fill-in"):
             pdf = printed(document)
             pages = re.findall(rb"/MediaBox \[0 0 (\S+) (\S+)\]", pdf)
             assert len(pages) == 1, (paper, pages)
             assert abs(float(pages[0][0]) - width) < 1 and abs(float(pages[0][1]) - height) < 1, (paper, pages)
-            printed_width = printed_scale(pdf) * float(re.search(r'viewBox="0 0 (\S+)', document)[1])
+            printed_width = printed_scales(pdf)[0] * float(re.search(r'viewBox="0 0 (\S+)', document)[1])
             assert abs(printed_width - width) < 1, f"{paper} is printed {printed_width:.0f} points wide, not {width}"
+
+
+def check_printing_large():
+    """large-puzzle.html prints each of the puzzle's pages on one sheet, at full size."""
+    clues = {"T" * 40: "A long line " * 200, "Cat": "A pet " * 2000}
+    for paper, (width, height) in PAPERS.items():
+        count = sum("Answer key" not in page for page in made(clues, "--large-print", "--paper", paper))
+        pdf = printed(pathlib.Path("sheets/large-puzzle.html").read_text("utf-8"), "alone.html")
+        pages, scales = re.findall(rb"/MediaBox \[0 0 (\S+) (\S+)\]", pdf), printed_scales(pdf)
+        assert len(pages) == len(scales) == count > 8, (paper, pages, count)
+        assert all(abs(float(across) - width) < 1 and abs(float(down) - height) < 1 for across, down in pages), pages
+        assert all(abs(scale - 1) < 0.001 for scale in scales), (paper, scales)
 
 
 if not BROWSER:
@@ -166,3 +195,5 @@ if not BROWSER:
 check_printing()
 check_each_width()
 check_whole_sheets()
+check_printing_large()
+check_large_print()
