@@ -65,14 +65,17 @@ fn Columns.rows_of(self, item: Item, kind: ItemKind, indent: F64) -> List<Row> {
   })
 }
 
+spec fn are_large_prose(lines: [Line]) -> Bool { page.are_prose(lines) and page.are_large(lines) }
+
 // The pages so far, and where the next row goes.
-data Flow {
+type Flow {
   columns: Columns,
   full_pages: List<List<Line>> = [],
   lines: List<Line> = [],
   column: Int = 0,
   used: F64 = 0.0,  // How much of this column's height is taken.
 }
+  claim are_large_prose(@lines) and every lines in @full_pages { are_large_prose(lines) }
 
 fn Flow.left(self) -> F64 { @columns.area.left + @columns.pitch() * F64(@column) }
 fn Flow.top(self) -> F64 { @columns.area.top + @used }
@@ -128,6 +131,8 @@ fn Flow.add_section(edit self, heading: Str, rows: [Row]) {
 
 // Returns the lines on each page.
 pub fn paginate(sections: [Section], kind: ItemKind, area: Area) -> List<List<Line>> {
+  claim every lines in result { are_large_prose(lines) }
+
   columns = columns_for(sections, kind, area)
   var flow = Flow { columns }
   for section in sections {

@@ -13,6 +13,16 @@ const most_title_lines = 3
 const accent_room = 3.0  // Keeps a title's Ẳ out of the margin.
 const gap = 10.0         // Below a page's titles, and above its number.
 
+// Reports whether each of the grid's parts is drawn on its own page, and no later page has a
+// square.
+pub spec fn draw_parts(pages: [Page], pieces: [Part], tiles: [Tile]) -> Bool {
+  pieces.size <= pages.size
+    and (every at, part in pieces {
+      pages[at].draws(tiles.filter(tile => part.frame.holds(tile.square)))
+    })
+    and every at in pieces.size..pages.size { pages[at].draws([]) }
+}
+
 fn blank(paper: Paper) -> Page { Page { paper, zoom: 1.0, print: :large } }
 
 pub fn title_fits(title: Str, paper: Paper) -> Bool {
@@ -21,6 +31,12 @@ pub fn title_fits(title: Str, paper: Paper) -> Bool {
 
 // Returns the biggest square that every part has room for.
 fn side_for(pieces: [Part]) -> Int {
+  proved require every part in pieces {
+    1 <= part.frame.width() <= 23 and 1 <= part.frame.height() <= 23
+  }
+
+  claim least_side <= result <= most_side
+
   var side = most_side
   for part in pieces {
     side = min(side, grid_room / max(part.frame.width(), part.frame.height()))
@@ -29,27 +45,17 @@ fn side_for(pieces: [Part]) -> Int {
   side
 }
 
-// A number of five digits is wider than its square, and mustn't be made smaller.
-fn narrow_long_numbers(edit sheet: Page, side: F64) {
-  room = side * 0.9
-  for edit line in sheet.lines {
-    if line.style is :number and typeset.width_of(line.text, line.size) > room {
-      line.narrowed_to = room
-    }
-  }
-}
-
 fn add_part(edit sheet: Page, part: Part, tiles: [Tile], top: F64, side: F64) {
   // The tint ends exactly where the part does, to show where it joins the next.
   (width, height) = (side * F64(part.frame.width()), side * F64(part.frame.height()))
   sheet.panel = Panel { x: (sheet.width() - width) / 2.0, y: top, width, height, corner_radius: 0 }
   own = tiles.filter(tile => part.frame.has(tile.square))
   sheet.add_grid(part.frame, own, top, side, may_have_accents(tiles))
-  narrow_long_numbers(edit sheet, side)
 }
 
 // What every page starts as, and where its titles end.
-data Template { sheet: Page, top: F64 }
+type Template { sheet: Page, top: F64 }
+  claim @sheet.print is :large and @sheet.is_large() and @sheet.draws([])
 
 fn Template.of(content: Content, paper: Paper) -> Template {
   var sheet = blank(paper)
@@ -64,6 +70,9 @@ fn Template.of(content: Content, paper: Paper) -> Template {
 fn Template.footer_top(self) -> F64 { @sheet.height() - @sheet.left() - text_size * 1.3 }
 
 fn Template.grid_pages(self, content: Content) -> List<Page> {
+  claim every sheet in result { sheet.is_large() }
+  claim draw_parts(result, parts.cut(content.frame), content.tiles)
+
   pieces = parts.cut(content.frame)
   side = F64(side_for(pieces))
   pieces.map(part => {
@@ -76,6 +85,8 @@ fn Template.grid_pages(self, content: Content) -> List<Page> {
 }
 
 fn Template.text_pages(self, content: Content) -> List<Page> {
+  claim every sheet in result { sheet.is_large() and sheet.draws([]) }
+
   top = @top + gap
   area = Area {
     left: @sheet.left(),
@@ -91,6 +102,8 @@ fn Template.text_pages(self, content: Content) -> List<Page> {
 // Nothing is ever shrunk. The grid's parts come first, and then its clues or answers.
 pub fn arrange(content: Content, paper: Paper) -> List<Page> {
   require title_fits(content.title, paper)
+  claim every sheet in result { sheet.is_large() }
+  claim draw_parts(result, parts.cut(content.frame), content.tiles)
 
   template = Template.of(content, paper)
   var pages = template.grid_pages(content) + template.text_pages(content)

@@ -151,6 +151,15 @@ fn save_ordinary(sheet: Content, key: Content, paper: Paper, folder: Path) -> Te
 }
 
 fn save_large(sheet: Content, key: Content, paper: Paper, folder: Path) -> Text {
+  claim before sheet_files.large(_, puzzle_pages, key_pages) {
+    large_print.draw_parts(puzzle_pages, parts.cut(sheet.frame), sheet.tiles)
+      and large_print.draw_parts(key_pages, parts.cut(key.frame), key.tiles)
+      and every each in puzzle_pages + key_pages { each.is_large() }
+  }
+
+  claim before save(_, files) { last sheet_files.large returned made and made == files }
+  claim if succeeds { save returned _ }
+
   puzzle_pages = large_print.arrange(sheet, paper)
   key_pages = large_print.arrange(key, paper)
   save(folder, sheet_files.large(sheet.title, puzzle_pages, key_pages))

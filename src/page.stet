@@ -92,8 +92,23 @@ pub spec fn Page.draws(self, tiles: [Tile]) -> Bool {
       == tiles.filter(tile => tile.letter is not none).map(tile => [tile.letter else ' '])
 }
 
-spec fn are_prose(lines: [Line]) -> Bool {
+pub spec fn are_prose(lines: [Line]) -> Bool {
   every line in lines { line.style is not :number | :letter }
+}
+
+pub spec fn are_large(lines: [Line]) -> Bool {
+  every line in lines {
+    line.size >= match line.style {
+      :number => 9.0
+      :letter => 11.0
+      else => 16.0
+    }
+  }
+}
+
+// Reports whether all that's on the page prints big enough for large print. 8 mm is 22.68 points.
+pub spec fn Page.is_large(self) -> Bool {
+  @zoom == 1.0 and are_large(@lines) and every cell in @cells { cell.side >= 22.68 }
 }
 
 pub fn Page.width(self) -> F64 { @paper.width * @zoom }
@@ -103,7 +118,11 @@ pub fn Page.inner_width(self) -> F64 { @width() - 2.0 * @left() }
 
 // Adds centered lines below `top`, and returns where they end.
 pub fn Page.add_centered(edit self, text: Str, size: F64, style: Style, top: F64) -> F64 {
-  claim if (old self).draws([]) and style is :title | :subtitle { @draws([]) }
+  claim every tiles: List<Tile> {
+    if (old self).draws(tiles) and style is :title | :subtitle { @draws(tiles) }
+  }
+
+  claim if (old self).is_large() and size >= 16.0 { @is_large() }
 
   var bottom = top
   if text.is_empty() { return bottom }
@@ -131,6 +150,14 @@ table number_marking(print: Print) -> Marking {
   :large    => Marking { size: 0.4, baseline: 0.35 }
 }
 
+// In large print, a number of five digits is wider than its square, and mustn't be made smaller.
+fn narrowed_width(number: Int, side: F64, print: Print) -> F64? {
+  room = side * 0.9
+  is_too_wide =
+    print is :large and typeset.width_of("{number}", side * number_marking(print).size) > room
+  if is_too_wide { room } else { none }
+}
+
 // A letter sits a little low, to clear the number. Accents such as those of Й and Ấ need more room.
 table letter_marking(print: Print, has_accents: Bool) -> Marking {
   :ordinary | false => Marking { size: 0.56, baseline: 0.8 }
@@ -152,6 +179,7 @@ pub fn Page.add_grid(
   has_accents: Bool,
 ) {
   claim if (old self).draws([]) { @draws(tiles) }
+  claim if (old self).is_large() and @print is :large and 23.0 <= side <= 48.0 { @is_large() }
 
   numbers = number_marking(@print)
   letters = letter_marking(@print, has_accents)
@@ -169,6 +197,7 @@ pub fn Page.add_grid(
         y: y + side * numbers.baseline,
         size: side * numbers.size,
         style: :number,
+        narrowed_to: narrowed_width(number, side, @print),
       })
     }
 

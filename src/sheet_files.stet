@@ -21,6 +21,18 @@ fn numbered(prefix: Str, pages: [Page]) -> List<SheetFile> {
 }
 
 pub fn large(title: Str, puzzle: [Page], key: [Page]) -> List<SheetFile> {
+  claim result.size == puzzle.size + 1 + key.size
+  claim every at, sheet in puzzle {
+    result[at].name == "large-puzzle-{at + 1}.svg" and result[at].contents == svg.document(sheet)
+  }
+
+  claim result[puzzle.size].name == "large-puzzle.html"
+  claim result[puzzle.size].contents == svg.booklet(title, puzzle)
+  claim every at, sheet in key {
+    file = result[puzzle.size + 1 + at]
+    file.name == "large-key-{at + 1}.svg" and file.contents == svg.document(sheet)
+  }
+
   booklet = SheetFile { name: "large-puzzle.html", contents: svg.booklet(title, puzzle) }
   numbered("large-puzzle-", puzzle) + [booklet] + numbered("large-key-", key)
 }
