@@ -53,6 +53,8 @@
 - A browser prints a sheet at full size on the paper that was chosen, with no margin of its own.
 - A clue with stacked accents, or in a script such as Arabic, has its lines further apart. A grid
   that shows a letter beyond A to Z has all its letters a little smaller.
+- Emoji or letters that are joined into one symbol stay on one line, unless they're too wide for it.
+  An accent always stays on its letter.
 - In large print, a small grid gets bigger squares, up to 17 mm. A number of five digits is drawn
   narrower, at its full height, to stay in its square.
 - Large-print text is in two columns, or in one if that keeps a fill-in's word or a key's answer on

@@ -58,16 +58,42 @@ pub fn is_tall(text: Str) -> Bool {
   text.chars.any(character => character is '\u{1c4}'..='\u{36f}' | '\u{590}'..='\u{1fff}')
 }
 
+// Reports whether a character goes on the one before it, as an accent does, and not beside it.
+fn is_attached(character: Char) -> Bool {
+  unicode.char_width(character) == 0 and unicode.category(character) is not :enclosing_mark
+}
+
+// Returns the grapheme whole if it fits. But there's no limit to how many emoji or letters can be
+// joined into one, so a wider one comes apart, with each accent still on its letter.
+fn unjoined(grapheme: Str, font_size: F64, room: F64) -> List<Text> {
+  if width_of(grapheme, font_size) <= room { return [grapheme] }
+  var links = List<Text>(), link = ""
+  for character in grapheme.chars {
+    if not link.is_empty() and not is_attached(character) { links.push(replace(edit link, "")) }
+    link.push_char(character)
+  }
+
+  links.push(link)
+  links
+}
+
 // Splits a row that's too wide between its characters. Each piece but the last ends in `hyphen`.
 fn split_to_fit(row: Str, font_size: F64, width: F64, hyphen: Str) -> List<Text> {
   room = width - width_of(hyphen, font_size)
   var pieces = List<Text>(), piece = ""
-  for character in unicode.graphemes(row) {
-    if not piece.is_empty() and width_of(piece + character, font_size) > room {
-      pieces.push(replace(edit piece, "") + hyphen)
+  for grapheme in unicode.graphemes(row) {
+    if width_of(piece + grapheme, font_size) <= room {
+      piece += grapheme
+      continue
     }
 
-    piece += character
+    for character in unjoined(grapheme, font_size, room) {
+      if not piece.is_empty() and width_of(piece + character, font_size) > room {
+        pieces.push(replace(edit piece, "") + hyphen)
+      }
+
+      piece += character
+    }
   }
 
   pieces.push(piece)

@@ -30,6 +30,18 @@ test "a hyphen marks each break inside a word, and fits on the line" {
   expect wrap("one WWWWW", 10.0, 40.0, "-") == ["one", "WWW-", "WW"]
 }
 
+test "joined characters only come apart if they're wider than a line" {
+  couple = "😀\u{200d}😀"
+  expect wrap("WW{couple}", 10.0, 40.0) == ["WW", couple]
+  expect wrap("{couple}\u{200d}{couple}", 10.0, 40.0) == ["{couple}\u{200d}", couple]
+  expect wrap("ᄀᄀᄀᄀᄀ", 10.0, 40.0, "-") == ["ᄀᄀ-", "ᄀᄀ-", "ᄀ"]
+}
+
+test "a pile of accents stays on its letter" {
+  pile = "x" + "\u{301}".repeat(200)
+  expect wrap(pile, 10.0, 40.0) == [pile]
+}
+
 table Piece | text: Str {
   space     | " "
   short     | "it"
@@ -39,6 +51,9 @@ table Piece | text: Str {
   accented  | "é"
   chinese   | "退休"
   emoji     | "🎉"
+  joined    | "😀\u{200d}😀\u{200d}😀\u{200d}"
+  conjunct  | "क्क्क्क्"
+  key_caps  | "1\u{20e3}\u{20e3}\u{20e3}\u{20e3}\u{20e3}"
 }
 
 test "wrapping loses nothing, and no line is too wide" (pieces: List<Piece>) {

@@ -92,7 +92,8 @@ def check_nothing_collides(sheet, margin):
 def awkward_sheets(title_length, *print_size):
     words = ["Mmmmmmmmmmmmmmm", "Wow wow wow wow wow", "Œuvre", "Æon", "Ångström", "Émile", "Щит", "Swim", "Jamb"]
     documents = []
-    for text in ["WAVY milk, fjord (jig) ", "œ", "Phở ở Huế ", "ẪgỆjẲ ", "Ещё щи ", "شششش أي ", "☎️1️⃣🎉", "\x01", "𝓜𝓶", "⟶"]:
+    for text in ["WAVY milk, fjord (jig) ", "œ", "Phở ở Huế ", "ẪgỆjẲ ", "Ещё щи ", "شششش أي ", "☎️1️⃣🎉", "\x01", "𝓜𝓶", "⟶",
+                 "😀\u200d", "\u20e3"]:  # However many there are of these two, they're one grapheme.
         clues = {word: (text * 150)[:40 + 15 * at] for at, word in enumerate(words)}
         for options in [[], ["--fill-in", "--paper", "a4"]]:
             documents += made(clues, "--title", (text * 70)[:title_length], *options, *print_size)
