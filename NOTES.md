@@ -10,7 +10,7 @@
 3. Each clue has the number of the square where its answer starts, and the numbers count up from 1
    in reading order.
 4. The fill-in has exactly one solution. It has no starter letter that it could do without, unless
-   I'm told that fewer might do.
+   I'm told that fewer might do. Both count on the letters of any answer that I give.
 5. Each of my answers is either in the grid or named as left out.
 6. Every clue is on the page in full, and no text runs into other text or off the paper. The one
    exception is that a pile of accents, or a symbol as tall as │, may touch the next line.
@@ -23,6 +23,8 @@
 11. Across a large-print puzzle's pages, each square, starter letter, and clue or word appears exactly
     once, in full. No text runs into other text or off the paper, with rule 6's exception.
 12. All the sheets in my folder come from one run.
+13. The answer that I give is on the fill-in in full, in the squares where the key has it.
+14. Giving an answer changes neither the grid, the key nor the word list.
 
 ## Other rules that a user would notice
 - A square holds one digit, or one capital letter in any script but Hebrew and Arabic.
@@ -46,7 +48,11 @@
 - Placing one more answer always beats a tighter grid. The grid is never taller than it's wide.
 - Each clue ends with the lengths of its answer's words, as in (4, 5).
 - A fill-in has no numbers, and its list has only the words that were placed. It has no starter
-  letters if the words' lengths and crossings settle it.
+  letters if the words' lengths and crossings, and any given answer, settle it.
+- Starter letters are chosen with the given answer already in place, so they may be in other squares
+  than without it.
+- --give ignores what an answer does: case, invisible characters and punctuation that gets no square.
+  It doesn't drop a line's number or a clue. If it's repeated, the last one counts, as for any option.
 - In ordinary print, the puzzle and the key are one page each. What doesn't fit is shrunk, never cut.
   If the puzzle's clues or words would be under 7 points, the program says so, and suggests
   --large-print. It doesn't warn about the numbers in the squares, or about the key.
