@@ -1,8 +1,7 @@
 # Notes
 
 ## Open questions about the spec
-- **How big is a large-print title?** The ticket only says at least 16 points. Here it's 24, as on an
-  ordinary sheet, so its three lines hold about 130 characters.
+None.
 
 ## Rules that must always hold
 1. Every run of two or more letters, across or down, is one of my answers, and none is there twice.
