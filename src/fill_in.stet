@@ -3,20 +3,36 @@ import ./grid { Square }
 import ./puzzle { Entry, Puzzle }
 import ./solver { Board, Candidates, Crossing, Verdict, is_key }
 
+// Letters that are written in for the solver. The search treats a given answer's like any others.
 pub type Starters = Map<Square, Char>
 
 pub type FillIn {
   pub readonly puzzle: Puzzle,
-  pub readonly starters: Starters,
+  pub readonly given: Entry?,
+  pub readonly shown: Starters,        // The given answer's letters, and the starters.
   pub readonly may_have_spares: Bool,  // Some starter was kept only because a search gave up.
 }
-  // The starters are the key's letters, and no other placing of the words agrees with them.
-  claim every square, letter in @starters { @puzzle.grid.letters.get(square) == letter }
-  claim has_no_rival(@puzzle.entries, @starters)
+  // What's shown is the key's letters, and no other placing of the words agrees with them.
+  claim every square, letter in @shown { @puzzle.grid.letters.get(square) == letter }
+  claim has_no_rival(@puzzle.entries, @shown)
+
+  // The given answer is one of the puzzle's, and is shown in full.
+  claim if @given is some(entry) {
+    @puzzle.entries.has(entry) and every square in entry.squares { @shown.has(square) }
+  }
 
   // If any starter were left off, there'd be a second solution.
-  claim @may_have_spares
-    or every square, _ in @starters { is_needed(square, @puzzle.entries, @starters) }
+  claim @may_have_spares or every square, _ in @shown {
+    is_given(square, @given) or is_needed(square, @puzzle.entries, @shown)
+  }
+
+fn is_given(square: Square, given: Entry?) -> Bool {
+  given is some(entry) and entry.squares.has(square)
+}
+
+pub fn FillIn.starters(self) -> List<Square> {
+  @shown.keys().filter(square => not is_given(square, @given))
+}
 
 // Reports whether it solves the fill-in to write the answer of entry `fill[slot]` in the squares of
 // entry `slot`. No answer may be used twice, and no square may get two different letters.
@@ -78,7 +94,7 @@ proof fn a_rival_shows_the_need(
 
 pub proof fn the_key_is_a_solution(fill_in: FillIn, key: [Size]) {
   require key.size == fill_in.puzzle.entries.size and is_key(key)
-  claim is_solution(fill_in.puzzle.entries, fill_in.starters, key)
+  claim is_solution(fill_in.puzzle.entries, fill_in.shown, key)
 }
 
 // Reports whether each of the board's crossings is a square that the two entries really share.
@@ -224,43 +240,53 @@ fn most_telling(board: Board, entries: [Entry], starters: Starters, verdict: Ver
 // It's enough to settle a party's list many times over, and takes a fraction of a second.
 pub const default_effort = 20_000_000
 
-// Reveals letters until only the key fits, and then takes back each one that isn't needed. `effort`
-// limits each search for a rival. One that gives up counts as having found one.
-pub fn FillIn.of(take puzzle: Puzzle, effort: Int = default_effort) -> FillIn {
-  claim identical(result.puzzle, old puzzle)
+// Writes in any given answer, reveals letters until only the key fits, and then takes back each of
+// those that isn't needed. `effort` limits each search for a rival. One that gives up counts as
+// having found one.
+pub fn FillIn.of(
+  take puzzle: Puzzle,
+  given: Entry? = none,
+  effort: Int = default_effort,
+) -> FillIn {
+  proved require if given is some(entry) { puzzle.entries.has(entry) }
+  claim identical(result.puzzle, old puzzle) and result.given == given
   claim if result.may_have_spares { judge returned :undecided }
 
   entries = puzzle.entries
   board = board_of(entries)
-  var starters = Starters()
+  var shown = Starters()
+  if given is some(entry) {
+    for square in entry.squares { shown[square] = puzzle.grid.letters[square] }
+  }
+
   loop {
-    verdict = judge(board, entries, starters, effort)
+    verdict = judge(board, entries, shown, effort)
     if verdict is :only_the_key { break }
-    square = most_telling(board, entries, starters, verdict)
-    starters[square] = puzzle.grid.letters[square]
+    square = most_telling(board, entries, shown, verdict)
+    shown[square] = puzzle.grid.letters[square]
   }
 
   var may_have_spares = false
-  revealed = starters.keys()
+  revealed = shown.keys().filter(square => not is_given(square, given))
   for at, square in revealed {
     // A starter is only taken back once the rest are known to be enough.
-    invariant has_no_rival(entries, starters)
-    invariant may_have_spares or every kept, _ in starters {
-      revealed[at..].has(kept) or is_needed(kept, entries, starters)
+    invariant has_no_rival(entries, shown)
+    invariant may_have_spares or every kept, _ in shown {
+      is_given(kept, given) or revealed[at..].has(kept) or is_needed(kept, entries, shown)
     }
 
     invariant if may_have_spares { judge returned :undecided }
 
-    var fewer = copy starters
+    var fewer = copy shown
     _ = fewer.swap_remove(square)
     match judge(board, entries, fewer, effort) {
-      :only_the_key => starters = fewer
+      :only_the_key => shown = fewer
       :rival(rival) => {
-        proof a_rival_shows_the_need(square, entries, starters, fewer, rival)
+        proof a_rival_shows_the_need(square, entries, shown, fewer, rival)
       }
       :undecided => may_have_spares = true
     }
   }
 
-  FillIn { puzzle, starters, may_have_spares }
+  FillIn { puzzle, given, shown, may_have_spares }
 }

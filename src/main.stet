@@ -73,7 +73,7 @@ const fewer_might_do = " Fewer might do, but the search for them gave up."
 fn starter_summary(made: FillIn) -> Text {
   claim result.ends_with("{fewer_might_do}\n") == made.may_have_spares
 
-  count = made.starters.size.with_noun("starter letter", "starter letters")
+  count = made.starters().size.with_noun("starter letter", "starter letters")
   doubt = if made.may_have_spares { fewer_might_do } else { "" }
   "The fill-in has one solution, with {count}.{doubt}\n"
 }

@@ -17,7 +17,7 @@ pub data Tile {
   square: Square,
   number: Int? = none,
   letter: Char? = none,
-  is_starter: Bool = false,
+  is_starter: Bool = false,  // It's tinted, as a given answer's squares are too.
 }
 
 pub data Item { label: Text = "", text: Text }

@@ -97,7 +97,7 @@ pub spec fn is_fill_in_of(content: Content, made: FillIn) -> Bool {
   shows_grid(content, made.puzzle.grid)
     and (every tile in content.tiles {
       tile.number is none
-        and tile.letter == made.starters.get(tile.square)
+        and tile.letter == made.shown.get(tile.square)
         and tile.is_starter == (tile.letter is not none)
     })
     and lists_by_length(content.sections, made.puzzle.entries)
@@ -167,8 +167,8 @@ fn words_by_length(entries: [Entry]) -> List<Section> {
 pub fn fill_in(made: FillIn, title: Str) -> Content {
   claim is_fill_in_of(result, made)
 
-  // No starter is missing from the sheet, which would let in a second solution.
-  claim every square, letter in made.starters {
+  // No letter is missing from the sheet, which would let in a second solution.
+  claim every square, letter in made.shown {
     any tile in result.tiles { tile.square == square and tile.letter == letter }
   }
 
@@ -183,7 +183,7 @@ pub fn fill_in(made: FillIn, title: Str) -> Content {
     subtitle: "Fit each word into the grid once, across or down. There's only one way to do it.",
     frame: made.puzzle.grid.frame(),
     tiles: made.puzzle.grid.letters.keys().sorted().map(square => {
-      Tile { square, letter: made.starters.get(square), is_starter: made.starters.has(square) }
+      Tile { square, letter: made.shown.get(square), is_starter: made.shown.has(square) }
     }),
     sections: words_by_length(made.puzzle.entries),
     item_kind: :answer,
