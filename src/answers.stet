@@ -95,6 +95,9 @@ fn as_seen(text: Str) -> Text {
   single_spaced(unicode.split_where(text, is_invisible).join(""))
 }
 
+// Reports whether this text would put just the answer's letters in the grid.
+pub fn Answer.matches(self, text: Str) -> Bool { @letters == letters_of(as_seen(text)) }
+
 fn has_text(cell: Str) -> Bool {
   cell.chars.any(each => not each.is_space() and not is_invisible(each))
 }

@@ -15,6 +15,32 @@ test "a line has an answer and a clue" {
   expect answer.clue == "Gift at 5:00, sharp"
 }
 
+test "an answer is matched by the letters that go in its squares" {
+  (line, text) = each(
+    ("1. Gold watch: A parting gift", "gold-watch"),
+    ("Gold watch", "GOLDWATCH"),
+    ("Gold watch", " “Gold\u{a0}wa\u{ad}tch!”\u{200b}\n"),
+    ("Été", "e\u{301}te\u{200b}\u{301}"),
+    ("Straße", "STRASSE"),
+    ("3.14", "314"),
+  )
+  expect parse(line, :optional)[0].matches(text)
+}
+
+test "accents count in a match, and so does every letter or symbol" {
+  (line, text) = each(
+    ("Été", "ete"),
+    ("Ete", "été"),
+    ("Gold watch", "Gold"),
+    ("Gold watch", "Gold watches"),
+    ("Gold watch", ""),
+    ("1. Gold watch", "1. Gold watch"),
+    ("Nap: Doze", "Nap: Doze"),
+    ("RD", "R&D"),
+  )
+  expect not parse(line, :optional)[0].matches(text)
+}
+
 test "cells pasted from a spreadsheet are read" {
   expect parse("tea\tAt 4:00", :required).map(answer => answer.clue) == ["At 4:00"]
 }

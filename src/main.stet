@@ -8,7 +8,7 @@ import ./fill_in { FillIn }
 import ./large_print
 import ./page { Content, Paper }
 import ./parts
-import ./puzzle { Puzzle }
+import ./puzzle { Entry, Puzzle }
 import ./search
 import ./sheet_files { SheetFile }
 import ./sheets
@@ -19,6 +19,7 @@ data Options {
   list: cli.FileOrDash,       // the answers and clues, or - for standard input
   out: cli.File?,             // save the puzzle and its key in this folder, in place of any others
   fill_in: Bool,              // list the words in place of clues, which LIST may then leave out
+  give: Text?,                // print this answer in its squares on the fill-in
   large_print: Bool,          // use big squares and text, on as many pages as it takes
   title: Text = "Crossword",  // the heading of both sheets
   paper: Paper = :letter,     // the size of the sheets
@@ -29,6 +30,7 @@ data Options {
 Options is cli.Cli {
   list as "LIST",
   out as "-o --out FOLDER",
+  give as "--give ANSWER",
   title as "--title TEXT",
   paper as "--paper",
   seed as "--seed N",
@@ -54,6 +56,15 @@ fn read_answers(list: Path?, clues: Clues) -> List<Answer> {
 
   if supplied.is_empty() { fail Failure.bad_list("the list has no answers") }
   supplied
+}
+
+fn entry_to_give(wanted: Str, puzzle: Puzzle) -> Entry {
+  if puzzle.left_out.first_where(answer => answer.matches(wanted)) is some(answer) {
+    fail Failure.bad_option("\"{answer.typed}\" couldn't be placed, so it can't be given")
+  }
+
+  puzzle.entries.first_where(entry => entry.answer.matches(wanted))
+    else fail Failure.bad_option("\"{wanted}\" isn't in the list, so it can't be given")
 }
 
 fn summary(puzzle: Puzzle) -> Text {
@@ -219,7 +230,11 @@ fn run(options: Options) {
   }
 
   claim before Console.print(report) {
-    every FillIn.of(_, _) returned made { report.contains(starter_summary(made)) }
+    every FillIn.of(_, _, _) returned made { report.contains(starter_summary(made)) }
+  }
+
+  if options.give is not none and not options.fill_in {
+    fail Failure.bad_option("--give needs --fill-in")
   }
 
   if options.large_print and not large_print.title_fits(options.title, options.paper) {
@@ -230,8 +245,10 @@ fn run(options: Options) {
   puzzle = search.interlock(supplied, options.seed, options.tries)
   var report = summary(puzzle)
   sheet = if options.fill_in {
-    made = FillIn.of(puzzle)
+    given = options.give.map(wanted => entry_to_give(wanted, puzzle))
+    made = FillIn.of(puzzle, given)
     report += starter_summary(made)
+    if given is some(entry) { report += "Given: {entry.answer.typed}\n" }
     sheets.fill_in(made, options.title)
   } else {
     sheets.crossword(puzzle, options.title)

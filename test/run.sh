@@ -6,3 +6,4 @@ printf 'Tea: A drink\nZoo bus: A ride\nCat: A pet\n' > list
 "$PROGRAM" list > printed
 grep -q "^Couldn't place: Zoo bus$" printed
 "$PROGRAM" --help | grep -q usage
+"$PROGRAM" --help | grep -q -e "--give ANSWER"
