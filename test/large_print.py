@@ -126,4 +126,6 @@ check(made_up(1000, "AAEEEIOUBCDGHLMNPRSST", range(3, 12)))
 check(made_up(80, "AAEEEIOUBCDGHLMNPRSST", range(3, 12)), "--paper", "a4")
 check(made_up(120, "AAEEEIOUBCDGHLMNPRSST", range(3, 12)), "--fill-in")
 check(made_up(12, "AET", [4]), "--fill-in", "--paper", "a4")
+many = made_up(120, "AAEEEIOUBCDGHLMNPRSST", range(3, 12))
+check(many | {"Thirty-seven years of service": ""}, "--fill-in", "--give", "thirty seven years of service")
 check_links()

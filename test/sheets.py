@@ -2,6 +2,7 @@
 """Runs the built program, $PROGRAM, and checks the rules on nothing but the SVG that it saves."""
 import itertools
 import os
+import pathlib
 import random
 import subprocess
 import xml.etree.ElementTree as tree
@@ -17,7 +18,9 @@ class Sheet:
         cells = [(float(cell.get("y")), float(cell.get("x"))) for cell in root.find(SVG + "g")]
         top, left = (min(axis) for axis in zip(*cells))
         side = float(root.find(SVG + "g")[0].get("width"))
-        self.squares = {(round((y - top) / side), round((x - left) / side)) for y, x in cells}
+        self.fills = {(round((y - top) / side), round((x - left) / side)): cell.get("fill")
+                      for (y, x), cell in zip(cells, root.find(SVG + "g"))}
+        self.squares = set(self.fills)
         self.numbers, self.letters, self.sections = {}, {}, {}
         scale = float(root.get("width").removesuffix("pt")) / float(root.get("viewBox").split()[2])
         for text in root.iter(SVG + "text"):
@@ -94,18 +97,36 @@ def count_solutions(runs, words, written):
     return sum(count_solutions(rest, words - {word}, written | dict(zip(run, word))) for word in fitting(run))
 
 
-def check_fill_in(clues):
-    puzzle, key, words, printed = make(clues, "--fill-in")
+def check_fill_in(clues, *options, given=None):
+    """Returns the number of starters."""
+    puzzle, key, words, printed = make(clues, "--fill-in", *options, *(["--give", given.lower()] if given else []))
     assert FEWER_MIGHT_DO not in printed
     listed = [(heading, word) for heading, section in puzzle.sections.items() for word in section[None]]
     assert sorted(listed) == sorted((f"{len(word)} letters", word) for word in words)
-    starters = puzzle.letters
-    assert starters.items() <= key.letters.items()
+    shown = puzzle.letters
+    assert shown.items() <= key.letters.items()
+    assert puzzle.fills == {square: "#ffe9a8" if square in shown else "white" for square in puzzle.squares}
     runs = [run for _, run in puzzle.runs()]
-    assert count_solutions(runs, set(words), starters) == 1
+    starters = set(shown)
+    if given:
+        run = runs[words.index(given)]
+        assert "".join(shown[square] for square in run) == given and f".\nGiven: {given}\n" in printed
+        starters -= set(run)
+    assert f"with {len(starters)} starter letter" in printed
+    assert count_solutions(runs, set(words), shown) == 1
     for square in starters:
-        assert count_solutions(runs, set(words), {s: c for s, c in starters.items() if s != square}) > 1
+        assert count_solutions(runs, set(words), {s: c for s, c in shown.items() if s != square}) > 1
     return len(starters)
+
+
+def check_each_given(clues):
+    """Returns the number of starters that each answer leaves a need for."""
+    check_fill_in(clues, "--tries", "1")
+    key, counts = pathlib.Path("sheets/key.svg").read_bytes(), []
+    for word in sorted(set(clues) - {"77"}):
+        counts.append(check_fill_in(clues, "--tries", "1", given=word))
+        assert pathlib.Path("sheets/key.svg").read_bytes() == key
+    return counts
 
 
 def check_giving_up():
@@ -129,4 +150,5 @@ check_crossword(made_up(30, "AAEEEIOUBCDGHLMNPRSST", range(3, 12)))
 check_crossword(made_up(1000, "AAEEEIOUBCDGHLMNPRSST", range(3, 12)))
 assert check_fill_in(made_up(30, "AEIRST", range(4, 7))) == 0  # Its crossings settle it.
 assert check_fill_in(made_up(12, "AET", [4])) > 0
+assert max(check_each_given(made_up(12, "AET", [4]))) > 0
 check_giving_up()
