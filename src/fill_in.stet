@@ -23,7 +23,8 @@ pub type FillIn {
 
   // If any starter were left off, there'd be a second solution.
   claim @may_have_spares or every square, _ in @shown {
-    is_given(square, @given) or is_needed(square, @puzzle.entries, @shown)
+    (@given is some(entry) and entry.squares.has(square))
+      or is_needed(square, @puzzle.entries, @shown)
   }
 
 fn is_given(square: Square, given: Entry?) -> Bool {

@@ -59,12 +59,15 @@ fn read_answers(list: Path?, clues: Clues) -> List<Answer> {
 }
 
 fn entry_to_give(wanted: Str, puzzle: Puzzle) -> Entry {
+  claim if succeeds { puzzle.entries.has(result) and result.answer.matches(wanted) }
+  claim succeeds == any entry in puzzle.entries { entry.answer.matches(wanted) }
+
+  if puzzle.entries.first_where(each => each.answer.matches(wanted)) is some(entry) { return entry }
   if puzzle.left_out.first_where(answer => answer.matches(wanted)) is some(answer) {
     fail Failure.bad_option("\"{answer.typed}\" couldn't be placed, so it can't be given")
   }
 
-  puzzle.entries.first_where(entry => entry.answer.matches(wanted))
-    else fail Failure.bad_option("\"{wanted}\" isn't in the list, so it can't be given")
+  fail Failure.bad_option("\"{wanted}\" isn't in the list, so it can't be given")
 }
 
 fn summary(puzzle: Puzzle) -> Text {
@@ -222,6 +225,20 @@ fn run(options: Options) {
         sheets.is_crossword_of(sheet, puzzle)
       }
   }
+
+  // The answer that the user asked for is on the puzzle in full, and none is given unasked.
+  claim before save_sheets(sheet, _, _, _) {
+    if options.give is some(wanted) {
+      last search.interlock returned puzzle and any entry in puzzle.entries {
+        entry.answer.matches(wanted) and sheets.gives_away(sheet, entry)
+      }
+    }
+  }
+
+  claim before FillIn.of(_, given, _) { (given is none) == (options.give is none) }
+
+  // A run that's refused saves, removes and prints nothing.
+  claim if fails Failure.bad_option(_) { save_sheets never called and Console.print never called }
 
   // The user is told what was left out, and whether fewer starters might do.
   claim if succeeds { Console.print called }

@@ -103,6 +103,28 @@ pub spec fn is_fill_in_of(content: Content, made: FillIn) -> Bool {
     and lists_by_length(content.sections, made.puzzle.entries)
 }
 
+// Reports whether each of the entry's letters is written in its square, and tinted.
+pub spec fn gives_away(content: Content, entry: Entry) -> Bool {
+  every at, square in entry.squares {
+    any tile in content.tiles {
+      tile.square == square and tile.letter == entry.answer.letters.get(at) and tile.is_starter
+    }
+  }
+}
+
+proof fn a_fill_in_shows_what_is_given(content: Content, made: FillIn) {
+  require is_fill_in_of(content, made)
+  claim if made.given is some(entry) { gives_away(content, entry) }
+
+  prove every square, _ in made.puzzle.grid.letters {
+    content.tiles.map(tile => tile.square).has(square)
+  }
+
+  prove if made.given is some(entry) {
+    every at, square in entry.squares { made.shown.get(square) == entry.answer.letters.get(at) }
+  }
+}
+
 fn numbered_tiles(puzzle: Puzzle) -> List<Tile> {
   claim result.map(tile => tile.square) == puzzle.grid.letters.keys().sorted()
   claim shows_numbers(result, puzzle.numbered) and every tile in result { tile.letter is none }
@@ -166,6 +188,9 @@ fn words_by_length(entries: [Entry]) -> List<Section> {
 
 pub fn fill_in(made: FillIn, title: Str) -> Content {
   claim is_fill_in_of(result, made)
+  claim if made.given is some(entry) { gives_away(result, entry) } by {
+    a_fill_in_shows_what_is_given(result, made)
+  }
 
   // No letter is missing from the sheet, which would let in a second solution.
   claim every square, letter in made.shown {
