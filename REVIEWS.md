@@ -58,3 +58,90 @@ Each of these is a gap that README.md or NOTES.md names, or follows from one, an
   answer was accepted, and its letters were put in from the left.
 - **Should a Turkish i keep its dot?** `İzmir` gets the squares İZMIR, so `--give İZMİR`, which is how
   Turkish writes it in capitals, "isn't in the list".
+
+## 2027-01-07, a second look, of commit 30acfdd
+
+### What I tried
+- 5,600 lists of four to eight names or short words. Wherever an answer was left out, a separate search
+  looked for a grid that holds more.
+- The default search's time on long phrases, numbers, and answers that share few letters. Fill-ins of
+  years and other runs of numbers, and very long answers and clues.
+- Russian, Greek, Hebrew, Arabic and Chinese clues and titles, some of them in Chromium, and Chinese and
+  Japanese grids in the terminal.
+- 400 untidy lists, with and without numbers and with each kind of line end. Numbering changed nothing.
+- Odd ways to give options, odd file and folder names, a file size limit, a full standard output,
+  signals during the search, and one, two and four cores. I found nothing there that would hurt a user.
+
+### Bugs, worst first
+The three above are still open.
+
+1. **An answer is left out of a list of five that all fit, whatever the seed or the tries.**
+   - Input: `printf 'Ann\nSue\nGreg\nSusan\nMary\n' | tmp/main - --fill-in`
+   - Right: all five. NOTES.md says that placing one more answer always beats a tighter grid, and this
+     grid keeps every rule:
+
+         . . . . . M A R Y
+         . . . . . . N . .
+         . . S U S A N . .
+         . . U . . . . . .
+         G R E G . . . . .
+
+   - Got: "Placed 4 of 5 answers in 5 by 4 squares" and "Couldn't place: Mary". So `--give Mary` is
+     refused too. Seeds 1 to 100, `--tries 10000000` and all 120 orders of the list each left one out.
+     No search can promise the best grid for a long list, but here the user has no way to get it.
+   - It's rare: I saw it in 11 of 5,000 lists of first names. Fred, Keith, Susan, Ray, Scott and Peter
+     also all fit, and seeds 1 to 8 each place five.
+2. **A large-print title that fits on two lines is refused, if it's in Hebrew, Arabic or Russian.**
+   - Input: `--large-print --title 'מזל טוב למרגלית היקרה לרגל הפרישה לגמלאות, מכל החברים במשרד'`, which
+     has 59 characters, with any list.
+   - Right: it's accepted. README.md refuses a title only "if it needs more than three lines", and says
+     that those hold about 130 characters. At 24 points in the sheet's font, Chromium fits this one in
+     under a line and a half.
+   - Got: exit 2 and "the title needs more than three lines in large print (shorten it)".
+   - The same happens to an Arabic title of 63 characters, and with `--paper a4` to `Поздравляем нашу
+     дорогую Маргариту Петровну с выходом на заслуженную пенсию!`, which has 76. Each fits on two lines.
+3. **Russian, Greek and Hebrew words are cut in two, with no hyphen, where they'd fit their column.**
+   - Input: the line `Museum: Главная достопримечательность нашего города`, with `--out`, in either size
+     of print.
+   - Right: the long word stays whole, as an English word of its width does.
+   - Got: the lines "Главная", "достопримечательно", "сть" and "нашего города (6)". In Chromium, about a
+     third of the column is empty beside the cut.
+   - On the ordinary key, 13 letters are enough: the answer `Благодарность` is listed as "Благодарност"
+     and "ь". A Hebrew clue's `באוניברסיטאות` is cut with half of its column empty.
+4. **The default search takes over a minute for a few thousand long answers.**
+   - Input: the 2,943 phrases that this prints, with no options.
+
+         import random
+         r = random.Random(1)
+         w = "happy golden garden summer travel morning coffee holiday family friend".split()
+         for x in sorted({" ".join(r.choices(w, k=5)) for _ in range(3000)}): print(x + ": Clue")
+
+   - Right: README.md says "a few seconds for up to a few thousand answers", and about as long on an
+     awkward list as on a usual one.
+   - Got: 88 seconds on four cores, where 3,000 single words took under 6. On a similar list,
+     `--tries 1` still took 60. 1,000 five-word phrases took 16 to 20 seconds, and 3,000 of three words
+     took 29.
+5. **Punctuation is at the wrong end of a line that's all in Hebrew.** This adds to the first review's
+   bug 1, which found such a clue right. Seen in Chromium.
+   - Input: `--title 'מזל טוב!'` and the line `Tea: שתייה חמה, מתוקה, ריחנית, וטעימה`, with `--out`.
+   - Right: the "!" and each comma come after their word, which is on its left.
+   - Got: the "!" is at the far right, before the first word. So is each comma that ends a line of the
+     clue.
+6. **In the terminal, the columns of a Chinese or Japanese grid don't line up.**
+   - Input: `printf 'さくら\nくるま\nまつり\n' | tmp/main - --fill-in`
+   - Right: る and ま are straight below く. NOTES.md allows these scripts, and README.md has the user
+     choose a seed by this picture.
+   - Got: the rows `さ く ら .`, `. る . .` and `. ま つ り`. A terminal draws each of those letters twice as
+     wide as a dot, so a letter moves one place right for each letter before it in its row. The SVG
+     isn't affected.
+
+### For the owner to decide
+- **Should a spreadsheet's quoting be taken off a clue?** A file that's saved with tabs can hold the
+  cell `"She calls it ""research"""`. The clue is printed just so, with all six marks and no warning.
+- **Should dots between words part their lengths?** `Ready...set...go` has the length (10), and not
+  (5, 3, 2).
+- **Should an answer with a colon or a minus sign be refused?** `10:30: Coffee time` goes in the grid as
+  10, with the clue "30: Coffee time", and `-40` goes in as 40. There's no warning.
+- **Should Greek ΐ have a square?** The everyday word `Μαΐου`, "of May", is refused.
+- **Should a list that isn't UTF-8 be refused with a line's number,** as rule 9 of NOTES.md says? One é
+  from an older Windows file gets only "the list isn't UTF-8 text".
