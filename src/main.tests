@@ -441,3 +441,16 @@ test "an answer that can't be given is refused, and nothing is saved or removed"
     }
   })
 }
+
+test "a clue of only invisible characters is missing, though a fill-in needs none" with scenarios {
+  with_tool(() => {
+    missing = "there's no clue (write ANSWER: CLUE)"
+    expect run_command("-", input: "Nap\t\u{200b}\nPlan\tIdea\n") == refusal(1, "line 1: {missing}")
+    expect run_command("-", input: "Plan: Idea\nNap: \u{2060} \u{ad}\n")
+      == refusal(1, "line 2: {missing}")
+    expect run_command("- --fill-in", input: "Tea: \u{200b}\n") == CommandResult {
+      stdout: "T E A\n\nPlaced 1 of 1 answer in 3 by 1 squares, with 0 crossings.\n"
+        + "{no_starters}To save it as SVG, add --out FOLDER.\n",
+    }
+  })
+}
