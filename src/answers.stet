@@ -145,7 +145,8 @@ fn checked_letters(typed: Str) -> Letters {
 data Line { text: Text, is_numbered: Bool }
 
 fn parse_line(line: Line, clues: Clues) -> Answer {
-  claim if succeeds and clues is :required { not result.clue.is_empty() }
+  // The solver has something to read.
+  claim if succeeds and clues is :required { has_text(result.clue) }
 
   text = line.text
   if line.is_numbered and not has_text(text) { fail Mistake.bare_number }

@@ -210,6 +210,18 @@ test "a line of only spaces and invisible characters is blank" {
   }
 }
 
+test "a clue is missing just when there's nothing in it to see" (
+  separator: Separator,
+  picks: List<u8>,
+) {
+  blanks = "{invisibles} \t\u{a0}\u{3000}".char_list()
+  blank = picks.map(pick => "{blanks[pick % blanks.size]}").join("")
+  list = "Plan: Idea\nNap{separator.text}{blank}"
+  expect parse(list, :required) fails BadLine { line_number: 2, mistake: :no_clue }
+  expect spellings(list) == ["PLAN", "NAP"]
+  expect parse("Nap\t{blank}?{blank}", :required)[0].clue.contains("?")
+}
+
 test "a character that's refused is given by the code that was typed" {
   // Unicode's symbols, marks and controls include some that have a capital or another spelling.
   ranges = unicode.category_ranges(each("S", "P", "M", "N", "Cc", "Cf")) else panic("a category")
