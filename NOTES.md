@@ -40,7 +40,7 @@ None.
 - A line's number may be indented, and any kind of space may follow it, such as a no-break space.
   What follows a number is never a comment.
 - The invisible characters that an answer ignores are left off the key, and don't fill a cell or hide
-  a line's number or the headings. A clue keeps them.
+  a line's number or the headings. A clue keeps them, but needs something else too.
 - A line of only spaces and those invisible characters is blank.
 - Answers touch only where they cross, and never lie side by side.
 - If an answer can't be placed, the puzzle is still made, and the exit code is 0.

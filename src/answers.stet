@@ -159,7 +159,7 @@ fn parse_line(line: Line, clues: Clues) -> Answer {
 
   if are_headings(typed, clue) { fail Mistake.headings }
   letters = checked_letters(typed)
-  if clues is :required and clue.is_empty() { fail Mistake.no_clue }
+  if clues is :required and not has_text(clue) { fail Mistake.no_clue }
   Answer { typed, letters, clue }
 }
 
