@@ -369,11 +369,14 @@ const gift_list = "1. Gold watch: A parting gift\n2. Nap\n3. Pension\n4. Garden\
 const honor_list = "Congratulations, Elizabeth\nZoo\n1984\n"
 const no_starters = "The fill-in has one solution, with 0 starter letters.\n"
 
-// Returns the letters in a saved sheet's squares, in reading order.
-fn letters_on(name: Str) -> Text {
-  lines = saved(name).lines().filter(line => line.contains("class=\"letter\""))
-  lines.map(line => line.trim_suffix("</text>").cut_last('>').1 else panic("a tag ends")).join("")
+// Returns the text of each of a saved sheet's lines that has this style.
+fn lines_on(name: Str, style: page.Style) -> List<Text> {
+  lines = saved(name).lines().filter(line => line.contains("class=\"{style.name}\""))
+  lines.map(line => line.trim_suffix("</text>").cut_last('>').1 else panic("a tag ends"))
 }
+
+// Returns the letters in a saved sheet's squares, in reading order.
+fn letters_on(name: Str) -> Text { lines_on(name, :letter).join("") }
 
 test "a given answer is named as the key spells it, and isn't counted as starters" with scenarios {
   with_tool(() => {
@@ -452,5 +455,20 @@ test "a clue of only invisible characters is missing, though a fill-in needs non
       stdout: "T E A\n\nPlaced 1 of 1 answer in 3 by 1 squares, with 0 crossings.\n"
         + "{no_starters}To save it as SVG, add --out FOLDER.\n",
     }
+  })
+}
+
+test "a length of 10 isn't split into 1 and 0" with scenarios {
+  (options, name, list) = each(
+    ("", "puzzle.svg", "We wish you a long and happy retirement: Her achievement"),
+    (
+      "--large-print",
+      "large-puzzle-3.svg",
+      "Thank you for all of your dedication: Heartfelt acknowledgment",
+    ),
+  )
+  with_tool(() => {
+    expect run_command("- -o sheets --tries 1 {options}", input: list).exit_code == 0
+    expect lines_on(name, :body).last() is some(line) and line.ends_with("10)")
   })
 }
