@@ -1,4 +1,7 @@
+import unicode
 import ./answers
+import ./bounds
+import ./large_print
 import ./samples { drawn, listed }
 
 fn sample() -> Puzzle {
@@ -61,4 +64,37 @@ test "a fill-in's longest word stays on one line" {
   word = "W".repeat(each(5, 12, 30, 80))
   made = FillIn.of(Puzzle.of(drawn([word]), listed(word)))
   expect page.arrange(fill_in(made, "Title"), :letter).lines.any(line => line.text == word)
+}
+
+type WordSize = Int where 2 <= it <= 24
+
+// Any of these words fits in a column, but the one that's stretched may not.
+test "a clue ends with its lengths, and no line breaks inside one or beside a bracket" (
+  print: page.Print,
+  paper: page.Paper,
+  answer_sizes: (WordSize, List<WordSize>),
+  clue_sizes: (WordSize, List<WordSize>),
+  stretch: u8?,
+) {
+  sizes = [answer_sizes.0] + answer_sizes.1.first_items(30)
+  var words = ([clue_sizes.0] + clue_sizes.1.first_items(5)).map(size => "n".repeat(size))
+  if stretch is some(size) { words.push("n".repeat(Int(size) + 1)) }
+  typed = sizes.map(size => "A".repeat(size)).join(" ")
+  supplied = answers.parse("{typed}: {words.join(" ")}", :required)
+  content = crossword(Puzzle.of(drawn([supplied[0].spelling()]), supplied), "Title")
+  pages = match print {
+    :ordinary => [page.arrange(content, paper)]
+    :large => large_print.arrange(content, paper)
+  }
+
+  lines = pages.flat_map(sheet => sheet.lines.filter(line => line.style is :body))
+  var read: List<Text> = lines.flat_map(line => unicode.words(line.text).map(word => "{word}"))
+  lengths = read.split_off(max(read.size - sizes.size, 0))
+  expect lengths.join(" ") == "({sizes.map(size => "{size}").join(", ")})"
+  expect read.join("") == words.join("")
+  if stretch is none { expect read == words }
+
+  // No column is wider than this.
+  room = if print is :large { 266.0 } else { 245.0 }
+  expect lines.map(bounds.of_line).all(box => box.right - box.left <= room)
 }
