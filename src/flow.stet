@@ -53,7 +53,7 @@ fn columns_for(sections: [Section], kind: ItemKind, area: Area) -> Columns {
 
 fn Columns.rows_of(self, item: Item, kind: ItemKind, indent: F64) -> List<Row> {
   hyphen = if kind is :answer { "-" } else { "" }
-  texts = typeset.wrap(item.text, text_size, @text_width(indent), hyphen)
+  texts = item.wrapped(text_size, @text_width(indent), hyphen)
   spacing = if typeset.is_tall(item.text) { tall_line_height } else { line_height }
   whole = spacing * F64(texts.size)
   List.filled_by(texts.size, at => Row {

@@ -20,7 +20,9 @@ pub data Tile {
   is_starter: Bool = false,  // It's tinted, as a given answer's squares are too.
 }
 
-pub data Item { label: Text = "", text: Text }
+// A clue ends with its answer's lengths, such as "(4, 5)".
+pub data Item { label: Text = "", text: Text, lengths: Text? = none }
+
 pub data Section { heading: Text, items: List<Item> }
 
 // Large print keeps an answer on one line if it can, since its halves would look like two answers.
@@ -217,6 +219,13 @@ pub fn Page.add_grid(
 // Returns a column width at which this text stays on one line, with a point to spare for rounding.
 pub fn column_width_for(text: Str) -> F64 { typeset.width_of(text, body_size) + 1.0 }
 
+pub fn Item.wrapped(self, size: F64, width: F64, hyphen: Str = "") -> List<Text> {
+  match @lengths {
+    some(lengths) => typeset.wrap_clue(@text, lengths, size, width)
+    none => typeset.wrap(@text, size, width, hyphen)
+  }
+}
+
 // An item's lines, which stay in one column. A section's first item keeps its heading with it.
 data Block { lines: List<Line> = [], height: Size = 0 }
 
@@ -249,7 +258,7 @@ fn blocks_of(sections: [Section], column_width: F64) -> List<Block> {
       }
 
       if not item.label.is_empty() { block.add(item.label, label_width, :label, :end) }
-      for row in typeset.wrap(item.text, body_size, column_width - indent) {
+      for row in item.wrapped(body_size, column_width - indent) {
         block.add(row, indent, :body)
         block.height += if typeset.is_tall(item.text) { tall_line_height } else { line_height }
       }

@@ -23,13 +23,15 @@ spec fn shows_numbers(tiles: [Tile], numbered: [Square]) -> Bool {
   }
 }
 
-// Reports whether the section has just these entries' clues, in order, each beside its number.
+// Reports whether the section has just these entries' clues, in order, each with its number and its
+// answer's lengths.
 spec fn lists_clues(section: Section, heading: Str, entries: [Entry]) -> Bool {
   section.heading == heading
     and section.items.size == entries.size
     and every at, item in section.items {
       item.label == "{entries[at].number}"
-        and item.text.starts_with(entries[at].answer.clue + "\u{a0}(")
+        and item.text == entries[at].answer.clue
+        and item.lengths == entries[at].answer.enumeration()
     }
 }
 
@@ -140,19 +142,16 @@ fn numbered_tiles(puzzle: Puzzle) -> List<Tile> {
   puzzle.grid.letters.keys().sorted().map(square => Tile { square, number: numbers.get(square) })
 }
 
-fn across_and_down(puzzle: Puzzle, text_of: fn(Entry) -> Text) -> List<Section> {
+fn across_and_down(puzzle: Puzzle, item_of: fn(Entry) -> Item) -> List<Section> {
   Direction.all.map(direction => {
     entries = puzzle.entries.filter(entry => entry.direction == direction)
-    items = entries.map(entry => Item { label: "{entry.number}", text: text_of(entry) })
+    items = entries.map(entry => Item { ..item_of(entry), label: "{entry.number}" })
     Section { heading: direction.heading, items }
   })
 }
 
-// The lengths aren't split, or left on a line by themselves.
-fn clue_of(entry: Entry) -> Text {
-  claim result.starts_with(entry.answer.clue + "\u{a0}(")
-
-  entry.answer.clue + " {entry.answer.enumeration()}".replace(" ", "\u{a0}")
+fn clue_of(entry: Entry) -> Item {
+  Item { text: entry.answer.clue, lengths: entry.answer.enumeration() }
 }
 
 pub fn crossword(puzzle: Puzzle, title: Str) -> Content {
@@ -230,7 +229,7 @@ pub fn key(puzzle: Puzzle, title: Str) -> Content {
     frame: puzzle.grid.frame(),
     tiles: numbered_tiles(puzzle)
       .map(tile => Tile { ..tile, letter: puzzle.grid.letters[tile.square] }),
-    sections: across_and_down(puzzle, entry => entry.answer.typed) + [left_out],
+    sections: across_and_down(puzzle, entry => Item { text: entry.answer.typed }) + [left_out],
     item_kind: :answer,
     least_column_width: answer_column_width,
   }

@@ -14,7 +14,9 @@ fn sample() -> Puzzle {
 
 fn listing(content: Content) -> List<Text> {
   content.sections.flat_map(section => {
-    section.items.map(item => "{section.heading}|{item.label}|{item.text}")
+    section.items.map(
+      item => "{section.heading}|{item.label}|{item.wrapped(10.0, 160.0).join("/")}"
+    )
   })
 }
 

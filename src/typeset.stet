@@ -112,6 +112,21 @@ pub fn wrap(text: Str, font_size: F64, width: F64, hyphen: Str = "") -> List<Tex
   })
 }
 
+// Wraps a clue, and ends it with its answer's lengths. Those share a line with its last word if a
+// line has room for both. Otherwise they start a line, and only break after their commas.
+pub fn wrap_clue(clue: Str, lengths: Str, font_size: F64, width: F64) -> List<Text> {
+  var rows = wrap(clue, font_size, width)
+  last = rows.pop() else panic("a clue isn't empty")
+  ending = " {lengths}".replace(" ", "\u{a0}")
+  if width_of(last + ending, font_size) <= width { return rows + [last + ending] }
+  if last.cut_last(' ') is (before, some(word)) and width_of(word + ending, font_size) <= width {
+    return rows + [before, word + ending]
+  }
+
+  parts = wrapping.at_spaces(lengths, width, number => width_of(number, font_size))
+  rows + [last] + parts.map(part => part.replace(" ", "\u{a0}"))
+}
+
 // Returns a column for each block, in order, starting a new one where `limit` would be passed.
 fn deal(heights: [Size], limit: Int) -> List<Size> {
   var columns = List<Size>(), column = 0, used = 0

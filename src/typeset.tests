@@ -30,6 +30,14 @@ test "a hyphen marks each break inside a word, and fits on the line" {
   expect wrap("one WWWWW", 10.0, 40.0, "-") == ["one", "WWW-", "WW"]
 }
 
+test "lengths share a line with the clue's last word if they can, and break after a comma" {
+  lengths = "(2, 4, 10)"
+  expect wrap_clue("one two", lengths, 10.0, 80.0) == ["one two\u{a0}(2,\u{a0}4,\u{a0}10)"]
+  expect wrap_clue("one two", lengths, 10.0, 60.0) == ["one", "two\u{a0}(2,\u{a0}4,\u{a0}10)"]
+  expect wrap_clue("one two", lengths, 10.0, 50.0) == ["one two", "(2,\u{a0}4,\u{a0}10)"]
+  expect wrap_clue("one two", lengths, 10.0, 36.0) == ["one two", "(2,\u{a0}4,", "10)"]
+}
+
 test "joined characters only come apart if they're wider than a line" {
   couple = "😀\u{200d}😀"
   expect wrap("WW{couple}", 10.0, 40.0) == ["WW", couple]
