@@ -41,6 +41,16 @@ const sheets = [...document.querySelectorAll("svg")].map(sheet => {
 document.body.textContent = JSON.stringify(sheets);
 </script>"""
 
+# Gives each line's characters in the order that they're drawn from the left.
+READ = """<script>
+const sheets = [...document.querySelectorAll("svg")].map(sheet => [...sheet.querySelectorAll("text")].map(text => {
+  const marks = text.textContent.split("").map((character, at) => [character, text.getExtentOfChar(at)]);
+  const seen = marks.filter(([, box]) => box.width > 0).sort(([, a], [, b]) => a.x - b.x);
+  return [text.getAttribute("class"), seen.map(([character]) => character).join("")];
+}));
+document.body.textContent = JSON.stringify(sheets);
+</script>"""
+
 Box = collections.namedtuple("Box", "kind text left top right bottom")
 Sheet = collections.namedtuple("Sheet", "paper panel cells lines")
 
@@ -58,14 +68,18 @@ def browse(file, option):
     return subprocess.run(command, capture_output=True, check=True, timeout=300).stdout.decode()
 
 
-def measured(documents):
+def reported(script, documents):
     page = pathlib.Path("page.html").resolve()
-    page.write_text("<meta charset=utf-8><body>" + "".join(documents) + MEASURE, "utf-8")
+    page.write_text("<meta charset=utf-8><body>" + "".join(documents) + script, "utf-8")
     shown = browse(page, "--dump-dom")
     sheets = json.loads(html.unescape(shown.split("<body>")[1].split("</body>")[0]))
     assert len(sheets) == len(documents)
+    return sheets
+
+
+def measured(documents):
     return [Sheet(Box(*paper), panel and Box(*panel), [Box(*cell) for cell in cells], [Box(*line) for line in lines])
-            for paper, panel, cells, lines in sheets]
+            for paper, panel, cells, lines in reported(MEASURE, documents)]
 
 
 def overlap(a, b):
@@ -147,6 +161,22 @@ def check_each_width():
     assert not spilled, f"{len(spilled)} are wider than they're measured: {''.join(spilled)!r}"
 
 
+def seen_from_left(kind, sheet):
+    return [text.replace("\xa0", " ") for style, text in sheet if style == kind]
+
+
+def check_order_of_examples():
+    title, tea = "מסיבה של IBM בחיפה!", "שתייה חמה, מתוקה, ריחנית, וטעימה"
+    for print_size in [[], ["--large-print"]]:
+        documents = made({"Thank you": "English for شكرا", "Tea": tea}, "--title", title, *print_size)
+        sheets = [sheet for sheet in reported(READ, documents) if ["subtitle", "Answer key"] not in sheet]
+        for sheet in sheets:
+            assert seen_from_left("title", sheet) == [title[::-1].replace("MBI", "IBM")], sheet
+        thanks, *rows = [row for sheet in sheets for row in seen_from_left("body", sheet)]
+        assert thanks == f"English for {'شكرا'[::-1]} (5, 3)", thanks
+        assert len(rows) > 1 and " ".join(reversed(rows)) == f"(3) {tea[::-1]}", rows
+
+
 def printed(document, name="sheet.svg"):
     """Returns the PDF that the browser prints, with none of its settings changed."""
     sheet, pdf = pathlib.Path(name).resolve(), pathlib.Path("sheet.pdf").resolve()
@@ -193,6 +223,7 @@ def check_printing_large():
 if not BROWSER:
     pathlib.Path(os.environ["SKIP_FILE"]).write_text("it needs Chromium to measure the text")
     sys.exit()
+check_order_of_examples()
 check_printing()
 check_each_width()
 check_whole_sheets()
