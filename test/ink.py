@@ -6,6 +6,7 @@ import itertools
 import json
 import os
 import pathlib
+import random
 import re
 import shutil
 import subprocess
@@ -41,17 +42,19 @@ const sheets = [...document.querySelectorAll("svg")].map(sheet => {
 document.body.textContent = JSON.stringify(sheets);
 </script>"""
 
-# Gives each line's characters in the order that they're drawn from the left.
+# Gives each line's characters as they're stored, and in the order that they're drawn from the left.
 READ = """<script>
 const sheets = [...document.querySelectorAll("svg")].map(sheet => [...sheet.querySelectorAll("text")].map(text => {
   const marks = text.textContent.split("").map((character, at) => [character, text.getExtentOfChar(at)]);
   const seen = marks.filter(([, box]) => box.width > 0).sort(([, a], [, b]) => a.x - b.x);
-  return [text.getAttribute("class"), seen.map(([character]) => character).join("")];
+  const box = text.getBBox();
+  return [text.getAttribute("class"), text.textContent, seen.map(([character]) => character).join(""), box.x, box.x + box.width];
 }));
 document.body.textContent = JSON.stringify(sheets);
 </script>"""
 
 Box = collections.namedtuple("Box", "kind text left top right bottom")
+Reading = collections.namedtuple("Reading", "kind stored seen left right")
 Sheet = collections.namedtuple("Sheet", "paper panel cells lines")
 
 
@@ -161,20 +164,65 @@ def check_each_width():
     assert not spilled, f"{len(spilled)} are wider than they're measured: {''.join(spilled)!r}"
 
 
-def seen_from_left(kind, sheet):
-    return [text.replace("\xa0", " ") for style, text in sheet if style == kind]
+def visible(text):
+    return "".join(character for character in text.replace("\xa0", " ") if unicodedata.category(character) != "Cf")
+
+
+def read(documents):
+    return [[Reading(kind, visible(stored), visible(seen), *edges) for kind, stored, seen, *edges in sheet]
+            for sheet in reported(READ, documents)]
+
+
+def puzzle_pages(clues, *options):
+    return [page for page in made(clues, *options) if "Answer key" not in page]
 
 
 def check_order_of_examples():
     title, tea = "מסיבה של IBM בחיפה!", "שתייה חמה, מתוקה, ריחנית, וטעימה"
     for print_size in [[], ["--large-print"]]:
-        documents = made({"Thank you": "English for شكرا", "Tea": tea}, "--title", title, *print_size)
-        sheets = [sheet for sheet in reported(READ, documents) if ["subtitle", "Answer key"] not in sheet]
+        sheets = read(puzzle_pages({"Thank you": "English for شكرا", "Tea": tea}, "--title", title, *print_size))
         for sheet in sheets:
-            assert seen_from_left("title", sheet) == [title[::-1].replace("MBI", "IBM")], sheet
-        thanks, *rows = [row for sheet in sheets for row in seen_from_left("body", sheet)]
+            assert [line.seen for line in sheet if line.kind == "title"] == [title[::-1].replace("MBI", "IBM")], sheet
+        thanks, *rows = [line.seen for sheet in sheets for line in sheet if line.kind == "body"]
         assert thanks == f"English for {'شكرا'[::-1]} (5, 3)", thanks
         assert len(rows) > 1 and " ".join(reversed(rows)) == f"(3) {tea[::-1]}", rows
+
+
+def expected_from_left(line, whole):
+    """A line runs the way of its whole text's first letter. Within it, each stretch of words that go
+    the other way is turned around, and numbers always read from the left."""
+    def turned(stretch):
+        return re.sub(stretch, lambda found: found[0][::-1], line)
+
+    if unicodedata.bidirectional(next(filter(str.isalpha, whole))) == "L":
+        return turned(r"[\u05d0-\u07ea]([^A-Za-z]*[\u05d0-\u07ea])?")
+    return turned(r"[A-Za-z]([^\u05d0-\u07ea]*[A-Za-z])?|\(?\d([\d, ]*[\d,)])?")[::-1]
+
+
+def mixed_text(rng, most_words):
+    """It may end with a mark that sets a direction, as pasted text can."""
+    alphabets = rng.choices(["abcdeIBM", "אבגדהושת", "بتسشكمهي", "ߊߋߌߍߓߕ"], k=2)
+    words = ["".join(rng.choices(rng.choice(alphabets), k=rng.randint(1, 7))) for _ in range(rng.randint(1, most_words))]
+    text = "".join(word + rng.choice([" ", " ", ", ", "! ", " - "]) for word in words[:-1]) + words[-1]
+    return rng.choice(["", "", "1984 ", "...", "\u200f"]) + text + rng.choice(["", "", *"!?.\u200e\u200f\u202b\u202e\u2067"])
+
+
+def check_order():
+    """Each clue and title reads as it was typed, and a clue's lines all start beside its number."""
+    rng, cases = random.Random(1), []
+    for print_size in [[], ["--large-print"]] * 60:
+        lengths = [rng.randint(2, 12) for _ in range(rng.choice([1, 2, 3, 16]))]
+        title, clue = mixed_text(rng, 8), mixed_text(rng, 16)
+        page = puzzle_pages({" ".join("A" * length for length in lengths): clue}, "--title", title, *print_size)[-1]
+        cases.append((page, {"title": title, "body": f"{clue} ({', '.join(map(str, lengths))})"}))
+    for sheet, (_, typed) in zip(read([page for page, _ in cases]), cases):
+        for kind, whole in typed.items():
+            lines = [line for line in sheet if line.kind == kind]
+            assert " ".join(line.stored for line in lines) == visible(whole), (whole, lines)
+            for line in lines:
+                assert line.seen == expected_from_left(line.stored, whole), (whole, line)
+        [label] = [line for line in sheet if line.kind == "label"]
+        assert all(2 < line.left - label.right < 10 for line in sheet if line.kind == "body"), sheet
 
 
 def printed(document, name="sheet.svg"):
@@ -224,6 +272,7 @@ if not BROWSER:
     pathlib.Path(os.environ["SKIP_FILE"]).write_text("it needs Chromium to measure the text")
     sys.exit()
 check_order_of_examples()
+check_order()
 check_printing()
 check_each_width()
 check_whole_sheets()
