@@ -11,9 +11,9 @@ None.
 4. The fill-in has exactly one solution. It has no starter letter that it could do without, unless
    I'm told that fewer might do. Both count on the letters of any answer that I give.
 5. Each of my answers is either in the grid or named as left out.
-6. Every clue is on the page in full, and ends with its lengths, each number whole. No text runs into
-   other text or off the paper. The one exception is that a pile of accents, or a symbol as tall as │,
-   may touch the next line.
+6. Every clue is on the page in full, reads in the order I typed it, and ends with its lengths, each
+   number whole. No text runs into other text or off the paper. The one exception is that a pile of
+   accents, or a symbol as tall as │, may touch the next line.
 7. The key is for the puzzle that's beside it.
 8. Numbering my answers changes nothing in the puzzle or its key.
 9. Each line that isn't blank or a comment becomes one answer, or the list is refused with a line's
@@ -48,6 +48,8 @@ None.
 - Placing one more answer always beats a tighter grid. The grid is never taller than it's wide.
 - Each clue ends with the lengths of its answer's words, as in (4, 5). They share a line with its last
   word if a line has room for both. Otherwise they start a line, and only break after their commas.
+- A clue or a title with no letter runs from the left. Digits, punctuation and invisible marks before
+  its first letter don't set its direction. A listed answer runs the way of its first letter too.
 - A fill-in has no numbers, and its list has only the words that were placed. It has no starter
   letters if the words' lengths and crossings, and any given answer, settle it.
 - Starter letters are chosen with the given answer already in place, so they may be in other squares

@@ -1,5 +1,6 @@
 // Runs clues or answers down columns of large print, from page to page. Lengths are in points.
 import ./page { Item, ItemKind, Line, Section }
+import ./text_direction
 import ./typeset
 
 // The part of each page that's left for the columns.
@@ -22,6 +23,7 @@ const rounding_room = 0.001
 data Row {
   label: Text,
   text: Text,
+  is_right_to_left: Bool,
   indent: F64,
   room_needed: F64,  // For itself, and the rows that have to be in its column.
   height: F64,       // With any gap below it.
@@ -55,10 +57,12 @@ fn Columns.rows_of(self, item: Item, kind: ItemKind, indent: F64) -> List<Row> {
   hyphen = if kind is :answer { "-" } else { "" }
   texts = item.wrapped(text_size, @text_width(indent), hyphen)
   spacing = if typeset.is_tall(item.text) { tall_line_height } else { line_height }
+  is_right_to_left = text_direction.is_right_to_left(item.text)
   whole = spacing * F64(texts.size)
   List.filled_by(texts.size, at => Row {
     label: if at == 0 { item.label } else { "" },
     text: texts[at],
+    is_right_to_left,
     indent,
     room_needed: if at == 0 and whole <= @text_height() { whole } else { spacing },
     height: if at == texts.size - 1 { spacing + item_gap } else { spacing },
@@ -109,7 +113,15 @@ fn Flow.add_row(edit self, row: Row) {
     })
   }
 
-  @lines.push(Line { text: row.text, x, y, size: text_size, style: :body })
+  @lines.push(Line {
+    text: row.text,
+    x,
+    y,
+    size: text_size,
+    style: :body,
+    is_right_to_left: row.is_right_to_left,
+  })
+
   @used += row.height
 }
 

@@ -1,5 +1,6 @@
 // Arranges a title, a grid and columns of text on one sheet of paper. Lengths are in points.
 import ./grid { Frame, Square }
+import ./text_direction
 import ./typeset
 
 pub table Paper | width: F64 | height: F64 {
@@ -39,6 +40,8 @@ pub data Content {
 }
 
 pub type Style = title | subtitle | heading | label | body | number | letter
+
+// Where a line's `x` is: at its left, middle or right, whichever way the line runs.
 pub type Anchor = start | middle | end
 
 // One line of text, with its baseline at `y`.
@@ -49,6 +52,7 @@ pub data Line {
   size: F64,
   style: Style,
   anchor: Anchor = :start,
+  is_right_to_left: Bool = false,
   narrowed_to: F64? = none,  // A width that it's squeezed into, at its full height.
 }
 
@@ -136,6 +140,7 @@ pub fn Page.add_centered(edit self, text: Str, size: F64, style: Style, top: F64
       size,
       style,
       anchor: :middle,
+      is_right_to_left: text_direction.is_right_to_left(text),
     })
 
     bottom += size * 1.3
@@ -229,8 +234,16 @@ pub fn Item.wrapped(self, size: F64, width: F64, hyphen: Str = "") -> List<Text>
 // An item's lines, which stay in one column. A section's first item keeps its heading with it.
 data Block { lines: List<Line> = [], height: Size = 0 }
 
-fn Block.add(edit self, text: Str, x: F64, style: Style, anchor: Anchor = :start) {
-  @lines.push(Line { text, x, y: F64(@height) + body_size, size: body_size, style, anchor })
+fn Block.add(
+  edit self,
+  text: Str,
+  x: F64,
+  style: Style,
+  anchor: Anchor = :start,
+  is_right_to_left: Bool = false,
+) {
+  y = F64(@height) + body_size
+  @lines.push(Line { text, x, y, size: body_size, style, anchor, is_right_to_left })
 }
 
 fn blocks_of(sections: [Section], column_width: F64) -> List<Block> {
@@ -258,8 +271,9 @@ fn blocks_of(sections: [Section], column_width: F64) -> List<Block> {
       }
 
       if not item.label.is_empty() { block.add(item.label, label_width, :label, :end) }
+      is_right_to_left = text_direction.is_right_to_left(item.text)
       for row in item.wrapped(body_size, column_width - indent) {
-        block.add(row, indent, :body)
+        block.add(row, indent, :body, :start, is_right_to_left)
         block.height += if typeset.is_tall(item.text) { tall_line_height } else { line_height }
       }
 

@@ -1,6 +1,6 @@
 // Writes a page as SVG, or several as one web page.
 import markup
-import ./page { Cell, Line, Page, Panel, Paper, Style }
+import ./page { Anchor, Cell, Line, Page, Panel, Paper, Style }
 import ./typeset
 
 const ink = "#1c2430"
@@ -17,6 +17,15 @@ table color_of(style: Style) -> Str {
 // Only digits are as wide in bold as they're measured, so bold is kept to numbers and short text.
 fn weight_of(style: Style) -> Str {
   if style is :heading | :label { "bold" } else { "normal" }
+}
+
+// In SVG, a line that runs from the right has its start at the right.
+table text_anchor(anchor: Anchor, is_right_to_left: Bool) -> Str {
+  :middle | _     => "middle"
+  :start  | false => "start"
+  :end    | false => "end"
+  :start  | true  => "end"
+  :end    | true  => "start"
 }
 
 fn points(length: F64) -> Text { length.to_fixed(2) }
@@ -39,8 +48,9 @@ fn line_element(line: Line) -> Html {
   // An attribute is left out if its value is none.
   length = line.narrowed_to.map(points)
   adjust: Text? = if length is none { none } else { "spacingAndGlyphs" }
+  direction: Text? = if line.is_right_to_left { "rtl" } else { none }
   """
-    <text class="{line.style.name}" x="{points(line.x)}" y="{points(line.y)}" font-size="{points(line.size)}" font-weight="{weight_of(line.style)}" text-anchor="{line.anchor.name}" fill="{color_of(line.style)}" textLength="{length}" lengthAdjust="{adjust}">{line.text}</text>
+    <text class="{line.style.name}" x="{points(line.x)}" y="{points(line.y)}" font-size="{points(line.size)}" font-weight="{weight_of(line.style)}" text-anchor="{text_anchor(line.anchor, line.is_right_to_left)}" direction="{direction}" fill="{color_of(line.style)}" textLength="{length}" lengthAdjust="{adjust}">{line.text}</text>
 
     """
 }

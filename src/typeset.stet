@@ -1,6 +1,7 @@
 // Measures text, wraps it and deals it into columns. Lengths are in points.
 import unicode
 import unicode/wrapping
+import ./text_direction
 
 // An SVG doesn't carry its font, so it names ones that all have the widths below.
 pub const font_family = "Helvetica, Arial, Liberation Sans, sans-serif"
@@ -112,19 +113,23 @@ pub fn wrap(text: Str, font_size: F64, width: F64, hyphen: Str = "") -> List<Tex
   })
 }
 
+fn drawn_lengths(lengths: Str, clue: Str) -> Text {
+  text_direction.isolated(lengths.replace(" ", "\u{a0}"), clue)
+}
+
 // Wraps a clue, and ends it with its answer's lengths. Those share a line with its last word if a
 // line has room for both. Otherwise they start a line, and only break after their commas.
 pub fn wrap_clue(clue: Str, lengths: Str, font_size: F64, width: F64) -> List<Text> {
   var rows = wrap(clue, font_size, width)
   last = rows.pop() else panic("a clue isn't empty")
-  ending = " {lengths}".replace(" ", "\u{a0}")
+  ending = "{text_direction.closing_marks(last)}\u{a0}{drawn_lengths(lengths, clue)}"
   if width_of(last + ending, font_size) <= width { return rows + [last + ending] }
   if last.cut_last(' ') is (before, some(word)) and width_of(word + ending, font_size) <= width {
     return rows + [before, word + ending]
   }
 
   parts = wrapping.at_spaces(lengths, width, number => width_of(number, font_size))
-  rows + [last] + parts.map(part => part.replace(" ", "\u{a0}"))
+  rows + [last] + parts.map(part => drawn_lengths(part, clue))
 }
 
 // Returns a column for each block, in order, starting a new one where `limit` would be passed.

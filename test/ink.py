@@ -20,6 +20,14 @@ GUTTER = 16
 MM = 72 / 25.4
 PAPERS = {"letter": (612, 792), "a4": (595.3, 841.9)}
 
+# A browser rounds to its pixels, so each sheet is enlarged before it's measured.
+ENLARGE = """<script>
+for (const sheet of document.querySelectorAll("svg")) {
+  sheet.setAttribute("width", sheet.viewBox.baseVal.width * 10);
+  sheet.setAttribute("height", sheet.viewBox.baseVal.height * 10);
+}
+</script>"""
+
 # A line's width is the room that the browser gives it, and its height is that of its ink.
 MEASURE = """<script>
 const pen = document.createElement("canvas").getContext("2d");
@@ -34,8 +42,6 @@ const sheets = [...document.querySelectorAll("svg")].map(sheet => {
     const ink = pen.measureText(words), y = +text.getAttribute("y"), scale = text.getAttribute("font-size") / 100;
     return [kind, words, left, y - ink.actualBoundingBoxAscent * scale, right, y + ink.actualBoundingBoxDescent * scale];
   };
-  sheet.setAttribute("width", sheet.viewBox.baseVal.width * 10);
-  sheet.setAttribute("height", sheet.viewBox.baseVal.height * 10);
   const [paper, panel, ...cells] = [...sheet.querySelectorAll("rect")].map(rect => boxOf(rect, "rect"));
   return [paper, panel, cells, [...sheet.querySelectorAll("text")].map(lineOf)];
 });
@@ -73,7 +79,7 @@ def browse(file, option):
 
 def reported(script, documents):
     page = pathlib.Path("page.html").resolve()
-    page.write_text("<meta charset=utf-8><body>" + "".join(documents) + script, "utf-8")
+    page.write_text("<meta charset=utf-8><body>" + "".join(documents) + ENLARGE + script, "utf-8")
     shown = browse(page, "--dump-dom")
     sheets = json.loads(html.unescape(shown.split("<body>")[1].split("</body>")[0]))
     assert len(sheets) == len(documents)
@@ -213,7 +219,8 @@ def check_order():
     for print_size in [[], ["--large-print"]] * 60:
         lengths = [rng.randint(2, 12) for _ in range(rng.choice([1, 2, 3, 16]))]
         title, clue = mixed_text(rng, 8), mixed_text(rng, 16)
-        page = puzzle_pages({" ".join("A" * length for length in lengths): clue}, "--title", title, *print_size)[-1]
+        pages = puzzle_pages({" ".join("A" * length for length in lengths): clue}, "--title", title, *print_size)
+        [page] = [page for page in pages if 'class="body"' in page]
         cases.append((page, {"title": title, "body": f"{clue} ({', '.join(map(str, lengths))})"}))
     for sheet, (_, typed) in zip(read([page for page, _ in cases]), cases):
         for kind, whole in typed.items():
