@@ -472,3 +472,36 @@ test "a length of 10 isn't split into 1 and 0" with scenarios {
     expect lines_on(name, :body).last() is some(line) and line.ends_with("10)")
   })
 }
+
+test "a Russian or Hebrew word that fits its column isn't cut" with scenarios {
+  (options, puzzle, key) =
+    each(("", "puzzle.svg", "key.svg"), ("--large-print", "large-puzzle-2.svg", "large-key-2.svg"))
+  (clue, word) = each(
+    ("Главная достопримечательность нашего города", "достопримечательность"),
+    ("לומדים באוניברסיטאות", "באוניברסיטאות"),
+  )
+  with_tool(() => {
+    list = "Благодарность: {clue}"
+    expect run_command("- -o sheets --tries 1 {options}", input: list).exit_code == 0
+    expect lines_on(puzzle, :body).any(line => line.contains(word))
+    expect lines_on(key, :body) == ["Благодарность"]
+  })
+}
+
+test "a Hebrew, Russian or Arabic title that fits on two lines takes two" with scenarios {
+  (paper, title) = each(
+    ("letter", "מזל טוב למרגלית היקרה לרגל הפרישה לגמלאות, מכל החברים במשרד"),
+    ("a4", "Поздравляем нашу дорогую Маргариту Петровну с выходом на заслуженную пенсию!"),
+    ("letter", "أطيب التهاني لزميلتنا العزيزة مريم بمناسبة تقاعدها من جميع الأصدقاء"),
+  )
+  with_tool(() => {
+    command = "- --large-print -o sheets --paper {paper} --title '{title}'"
+    expect run_command(command, input: "Tea: שתייה חמה, מתוקה, ריחנית, וטעימה\n") == CommandResult {
+      stdout: "T E A\n\nPlaced 1 of 1 answer in 3 by 1 squares, with 0 crossings.\n"
+        + "Saved the puzzle on 2 pages and the key on 2 pages.\n{how_to_print}",
+    }
+
+    lines = lines_on("large-puzzle-1.svg", :title)
+    expect lines.size == 2 and lines.join(" ") == title
+  })
+}
