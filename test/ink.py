@@ -59,6 +59,10 @@ const sheets = [...document.querySelectorAll("svg")].map(sheet => [...sheet.quer
 document.body.textContent = JSON.stringify(sheets);
 </script>"""
 
+WIDTHS = """<script>
+document.body.textContent = JSON.stringify([[...document.querySelectorAll("text")].map(text => text.getComputedTextLength())]);
+</script>"""
+
 Box = collections.namedtuple("Box", "kind text left top right bottom")
 Reading = collections.namedtuple("Reading", "kind stored seen left right")
 Sheet = collections.namedtuple("Sheet", "paper panel cells lines")
@@ -139,6 +143,53 @@ def check_large_print():
     assert any("W-<" in document for document in documents)
     for sheet in measured(documents):
         check_nothing_collides(sheet, 10 * MM)
+
+
+def drawn_widths(texts):
+    """Returns the width that the browser gives each text, as a multiple of the font's size."""
+    font = re.search(r'font-family="[^"]*"', made({"Tea": "A drink"})[0])[0]
+    lines = "".join(f'<text font-size="100">{html.escape(text)}</text>' for text in texts)
+    [sheet] = reported(WIDTHS, [f'<svg viewBox="0 0 100 100" {font}>{lines}</svg>'])
+    return {text: width / 100 for text, width in zip(texts, sheet)}
+
+
+def span(first, last):
+    return [chr(code) for code in range(first, last + 1) if unicodedata.category(chr(code)) != "Cn"]
+
+
+RUSSIAN, GREEK, HEBREW = span(0x430, 0x44F) + ["ё"], span(0x3AC, 0x3CE), span(0x5D0, 0x5EA)
+ARABIC = span(0x621, 0x63A) + span(0x641, 0x64A)
+ALPHABETS = [
+    RUSSIAN, GREEK, HEBREW, ARABIC,
+    [letter.upper() for letter in RUSSIAN],
+    span(0x391, 0x3A9),  # Greek capitals.
+    RUSSIAN + list("іїєґўђљњәғқңөұүһ"),  # Ukrainian, Serbian and Kazakh.
+    ARABIC + list("پچژکگی"),  # Persian.
+    [unicodedata.normalize("NFD", letter) for letter in GREEK],
+    [letter + point for letter in HEBREW for point in ["\u05b7", "\u05b4\u05bc"]],
+    [letter + vowel for letter in ARABIC for vowel in ["\u064e", "\u0650\u0651"]],
+]
+
+
+def check_room_is_used():
+    """A word or a title that fits with a fifth of its room to spare isn't cut or refused."""
+    rng = random.Random(1)
+
+    def beginnings(alphabet, space_share):
+        pieces = [rng.choice(alphabet) + " " * (rng.random() < space_share) for _ in range(50)]
+        return ["".join(pieces[:size]).strip() for size in range(1, 50)]
+
+    def longest(texts, room):
+        return max((text for text in texts if widths[text] <= 0.8 * room), key=len)
+
+    cases = [[beginnings(alphabet, share) for share in [0, 0.15, 0.15, 0.15]] for alphabet in ALPHABETS * 5]
+    widths = drawn_widths([text for case in cases for texts in case for text in texts])
+    for words, *phrases in cases:
+        for column, size, print_size in [(156, 10, []), (249, 16, ["--large-print"])]:
+            word, title = longest(words, column / size), " ".join(longest(texts, 552 / 24) for texts in phrases)
+            pages = puzzle_pages({"Tea": word}, "--title", title, *print_size)
+            assert any(word in page for page in pages), f"{word} is cut"
+            assert " ".join(re.findall(r'class="title"[^>]*>([^<]*)', pages[0])) == title
 
 
 def characters():
@@ -282,6 +333,7 @@ check_order_of_examples()
 check_order()
 check_printing()
 check_each_width()
+check_room_is_used()
 check_whole_sheets()
 check_printing_large()
 check_large_print()
