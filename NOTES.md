@@ -62,6 +62,8 @@ None.
 - A browser prints a sheet at full size on the paper that was chosen, with no margin of its own.
 - A clue with stacked accents, or in a script such as Arabic, has its lines further apart. A grid
   that shows a letter beyond A to Z has all its letters a little smaller.
+- An ordinary word or title in the Cyrillic, Greek, Hebrew or Arabic script isn't cut or refused if it
+  fits with a fifth of its room to spare.
 - Emoji or letters that are joined into one symbol stay on one line, unless they're too wide for it.
   An accent always stays on its letter.
 - In large print, a small grid gets bigger squares, up to 17 mm. A number of five digits is drawn

@@ -1,6 +1,7 @@
 // Measures text, wraps it and deals it into columns. Lengths are in points.
 import unicode
 import unicode/wrapping
+import ./alphabets
 import ./text_direction
 
 // An SVG doesn't carry its font, so it names ones that all have the widths below.
@@ -16,8 +17,9 @@ const ascii_widths: [Int; 95] = [
   556, 556, 333, 500, 278, 556, 500, 722, 500, 500, 500, 334, 260, 334, 584,
 ]
 
-// Beyond ASCII, a character gets the width of the widest of its kind, so that a line breaks early
-// and not late. test/ink.py compares these with what a browser draws.
+// Beyond ASCII and the letters in alphabets.stet, a character gets the width of the widest of its
+// kind, so that a line breaks early and not late. test/ink.py compares these with what a browser
+// draws.
 fn character_width(character: Char) -> Int {
   match character {
     ' '..='~' => ascii_widths[Int(character) - Int(' ')]
@@ -49,8 +51,11 @@ fn rare_width(character: Char) -> Int {
   }
 }
 
+fn estimate(text: Str) -> Int { unicode.nfd(text).char_list().sum(character_width) }
+
 pub fn width_of(text: Str, font_size: F64) -> F64 {
-  F64(unicode.nfd(text).char_list().sum(character_width)) * font_size / 1000.0
+  width = if alphabets.are_in(text) { alphabets.width_of(text, estimate) } else { estimate(text) }
+  F64(width) * font_size / 1000.0
 }
 
 // Reports whether the text may have stacked accents, as Vietnamese does, or a script such as Arabic

@@ -18,6 +18,17 @@ test "no character is measured as narrower than it's drawn" {
   expect width_of(text, 1000.0) >= drawn
 }
 
+test "an Arabic letter's width depends on which of its neighbors it's joined to" {
+  (text, drawn) = each(
+    ("ب", 941.0),
+    ("ببب", 278.0 + 302.0 + 982.0),
+    ("باب", 278.0 + 305.0 + 941.0),
+    ("بَبُ", 278.0 + 982.0),
+    ("بب\u{200c}ب", 278.0 + 982.0 + 941.0),
+  )
+  expect drawn <= width_of(text, 1000.0) <= drawn * 1.03
+}
+
 test "a line breaks at a space if it can, and inside a word if it must" {
   expect wrap("one two three", 10.0, 40.0) == ["one two", "three"]
   expect wrap("WWWWWW", 10.0, 40.0) == ["WWWW", "WW"]

@@ -200,10 +200,21 @@ def characters():
                 yield character
 
 
+def combinations():
+    """Returns letters with their marks, Arabic ones in each shape, and the pairs that are set apart."""
+    letters = sorted({letter for alphabet in ALPHABETS for letter in alphabet})
+    arabic = [letter for letter in span(0x621, 0x6FF) if letter.isalpha()]
+    shapes = [shape.replace("x", letter) for letter in arabic for shape in ["xء", "ـxء", "ءxـ", "ـxـ", "ـx\u200c"]]
+    cased = [span(0x386, 0x3CE), span(0x400, 0x45F)]
+    pairs = [first + second for alphabet in cased for first in alphabet for second in alphabet]
+    widths = drawn_widths(cased[0] + cased[1] + pairs)
+    return letters + shapes + [pair for pair in pairs if widths[pair] > widths[pair[0]] + widths[pair[1]] + 0.005]
+
+
 def check_each_width():
     """Eight of one character begin a line, and narrow ones fill it to the brim. So it spills out of
     its column if that character is even a little wider than the program thinks."""
-    samples = [character * 8 + "'" * 80 for character in characters()]
+    samples = [text * 8 + "'" * 80 for text in [*characters(), *combinations()]]
     words = ["ABABABABABAB", "AC", "AD", "AE", "AF", "AG", "AH"]
     documents = []
     for at in range(0, len(samples), 6 * len(words)):
