@@ -1,5 +1,5 @@
 import ./grid { Direction, Grid }
-import ./samples { ShortWord, generated, listed, party }
+import ./samples { ShortWord, drawn, generated, listed, party }
 
 // Reads the runs from a picture of the grid, as a person would, without the program's help.
 fn runs_in(picture: Str) -> List<Text> {
@@ -104,4 +104,51 @@ test "a search stops once its effort is spent, however many tries it has left" {
   answers = each(party(), listed("{"a".repeat(50)} {"a".repeat(51)}"))
   var rng = random.new(1)
   expect annealed(answers, Int.max_value(), 1_000_000, edit rng).placements.size == answers.size
+}
+
+fn has_words_side_by_side(grid: Grid) -> Bool {
+  grid.letters.any((square, _) => {
+    below = square.moved(:down, 1)
+    [square.moved(:across, 1), below, below.moved(:across, 1)].all(near => grid.letters.has(near))
+  })
+}
+
+// Returns the words of a grid that's scribbled at random. Its lines may join up or close a ring.
+fn scribbled(most_words: Int, edit rng: random.Rng) -> List<Text> {
+  // With so many letters, most words have few places to cross.
+  alphabet = "ABCDEFGHIJKLMNOPQRSTUVWXYZ0123456789"
+  longest = rng.between(3, 10)
+  var grid = drawn(["XY"])
+  for _ in 0..60 {
+    squares = grid.letters.keys()
+    (direction, size) = (Direction.all[rng.below(2)], rng.between(2, 6))
+    start = squares[rng.below(squares.size)].moved(direction, -rng.below(size))
+    var next = copy grid
+    for at in 0..size {
+      _ = next.letters.get_or_insert(
+        start.moved(direction, at),
+        Char(alphabet[rng.below(alphabet.size)]),
+      )
+    }
+
+    words = runs_in(next.picture())
+    is_proper = Set.of(words).size == words.size and not has_words_side_by_side(next)
+    if is_proper and words.size <= most_words and words.all(word => word.size <= longest) {
+      grid = next
+    }
+  }
+
+  runs_in(grid.picture())
+}
+
+// Few lists are hard, so this tries more of them than a test with parameters would.
+test "of up to eight answers, as many are placed as any grid holds" {
+  (spare_count, seed) = (each(0..=3), each(0..400))
+  var rng = random.new(seed)
+  held = scribbled(8 - spare_count, edit rng)
+  spares = scribbled(8, edit rng).filter(word => not held.has(word))
+  var words = held + spares.last_items(spare_count)
+  rng.shuffle(edit words)
+  puzzle = interlock(listed(words.join(" ")), seed, 1)
+  expect puzzle.entries.size >= held.size and not has_words_side_by_side(puzzle.grid)
 }
