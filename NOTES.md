@@ -25,6 +25,7 @@ None.
 12. All the sheets in my folder come from one run.
 13. The answer that I give is on the fill-in in full, in the squares where the key has it.
 14. Giving an answer changes neither the grid, the key nor the word list.
+15. A list and seed give the grid that they always have, unless more answers are now placed.
 
 ## Other rules that a user would notice
 - A square holds one digit, or one capital letter in any script but Hebrew and Arabic.

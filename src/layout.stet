@@ -6,6 +6,14 @@ import ./grid { Direction, Frame, Grid, Square }
 // `word` is a position in the list of answers.
 pub data Placement { word: Size, start: Square, direction: Direction }
 
+pub fn Placement.square_at(self, at: Int) -> Square { @start.moved(@direction, at) }
+
+// Exchanges rows and columns.
+pub fn Placement.turned(self) -> Placement {
+  start = Square { row: @start.column, column: @start.row }
+  Placement { word: @word, start, direction: @direction.turned() }
+}
+
 // `open` is the direction in which a second word could still pass through the square.
 data Cell { letter: Char, open: Direction? }
 
@@ -43,6 +51,13 @@ pub fn Layout.new(answers: [Answer], first: Placement) -> Layout {
   }
 
   layout.write(answers[first.word].letters, first)
+  layout
+}
+
+// Returns a layout of placements that are known to fit together.
+pub fn Layout.of(answers: [Answer], placements: [Placement]) -> Layout {
+  var layout = Layout(answers, placements[0])
+  for place in placements[1..] { layout.write(answers[place.word].letters, place) }
   layout
 }
 

@@ -3,6 +3,7 @@
 import parallel
 import random
 import ./answers { Answer }
+import ./exhaustive
 import ./grid { Square }
 import ./layout { Layout, Placement }
 import ./puzzle { Puzzle }
@@ -24,6 +25,11 @@ const first_temperature = 25.0
 // the machine.
 const default_tries = 20_000
 const default_effort = 50_000_000
+
+// If the tries leave an answer out of a list this short, every way of interlocking it is tried.
+// That stops after a few seconds' effort, which is far more than names or short words need.
+const most_exhausted = 8
+const exhaustive_effort = 200_000_000
 
 fn grown_from(answers: [Answer], word: Size, edit rng: random.Rng) -> Layout {
   first = Placement { word, start: Square { row: 0, column: 0 }, direction: :across }
@@ -60,8 +66,14 @@ fn varied(layout: Layout, answers: [Answer], edit rng: random.Rng) -> Layout {
 // Placing one more answer counts for more than any score.
 fn rank(layout: Layout) -> (Int, Int) { (layout.placements.size, layout.score()) }
 
-fn annealed(answers: [Answer], tries: Int, most_effort: Int, edit rng: random.Rng) -> Layout {
-  var current = first_layout(answers, edit rng)
+fn annealed(
+  answers: [Answer],
+  start: Layout?,
+  tries: Int,
+  most_effort: Int,
+  edit rng: random.Rng,
+) -> Layout {
+  var current = start else first_layout(answers, edit rng)
   var best = copy current, effort = 0
   for done in 1..tries {
     if effort >= most_effort { break }
@@ -82,19 +94,33 @@ fn annealed(answers: [Answer], tries: Int, most_effort: Int, edit rng: random.Rn
   best
 }
 
+// Each search begins at `start`, or else at a layout of its own.
+fn best_layout(answers: [Answer], start: Layout?, seed: Int, tries: Tries?) -> Layout {
+  layouts = parallel.filled_by(search_count, index => {
+    var rng = random.stream(seed, index)
+    match tries {
+      some(count) =>
+        annealed(answers, start, count.ceil_div(search_count), Int.max_value(), edit rng)
+      none => annealed(answers, start, default_tries, default_effort, edit rng)
+    }
+  })
+
+  layouts.max_by(rank) else panic("there's at least one search")
+}
+
 // The same answers, seed and tries always give the same puzzle.
 pub fn interlock(answers: [Answer], seed: Int, tries: Tries?) -> Puzzle {
   require not answers.is_empty()
   claim result.supplied == answers
 
-  layouts = parallel.filled_by(search_count, index => {
-    var rng = random.stream(seed, index)
-    match tries {
-      some(count) => annealed(answers, count.ceil_div(search_count), Int.max_value(), edit rng)
-      none => annealed(answers, default_tries, default_effort, edit rng)
-    }
-  })
+  var best = best_layout(answers, none, seed, tries)
 
-  best = layouts.max_by(rank) else panic("there's at least one search")
+  // A try puts each word where it scores best, which may never leave room for another.
+  if answers.size <= most_exhausted
+      and exhaustive.fuller_layout(answers, best.placements.size, exhaustive_effort)
+        is some(fuller) {
+    best = best_layout(answers, fuller, seed, tries)
+  }
+
   Puzzle.of(best.grid(), answers) catch flaw { panic("the search made a bad grid: {flaw}") }
 }

@@ -103,7 +103,8 @@ test "thirty answers make a compact grid with plenty of crossings" {
 test "a search stops once its effort is spent, however many tries it has left" {
   answers = each(party(), listed("{"a".repeat(50)} {"a".repeat(51)}"))
   var rng = random.new(1)
-  expect annealed(answers, Int.max_value(), 1_000_000, edit rng).placements.size == answers.size
+  expect annealed(answers, none, Int.max_value(), 1_000_000, edit rng).placements.size
+    == answers.size
 }
 
 fn has_words_side_by_side(grid: Grid) -> Bool {

@@ -32,6 +32,9 @@ KINDS = {
     "few shared letters": made_up(1500, CHINESE, range(2, 5)),
     "two-letter codes": made_up(500, string.ascii_uppercase, [2]),
     "long and repetitive": made_up(100, "AB", range(20, 60)),
+    # In these, one answer is left out, so every way of interlocking them is tried.
+    "eight names": "Anna Hannah Savannah Arianna Annabel Amanda Bo Buzz".split(),
+    "eight awkward words": "ODGGDD KEEEDE PEENEE TDEEED FEE IDDDDD MEE VEE".split(),
 }
 
 usual = seconds_for(made_up(100, LATIN, range(3, 12)))
