@@ -17,7 +17,7 @@ None.
 7. The key is for the puzzle that's beside it.
 8. Numbering my answers changes nothing in the puzzle or its key.
 9. Each line that isn't blank or a comment becomes one answer, or the list is refused with a line's
-   number.
+   number. The one exception is a list that isn't UTF-8, which is refused without a number.
 10. In large print, squares are at least 8 mm, their numbers 9 points and their letters 11. All other
     text is at least 16 points, and margins are at least 10 mm, however long my list or its clues.
 11. Across a large-print puzzle's pages, each square, starter letter, and clue or word appears exactly
@@ -25,7 +25,7 @@ None.
 12. All the sheets in my folder come from one run.
 13. The answer that I give is on the fill-in in full, in the squares where the key has it.
 14. Giving an answer changes neither the grid, the key nor the word list.
-15. A list and seed give the grid that they always have, unless more answers are now placed.
+15. A list and seed keep their grid from one version to the next, unless more answers are placed.
 
 ## Other rules that a user would notice
 - A square holds one digit, or one capital letter in any script but Hebrew and Arabic.

@@ -1,5 +1,8 @@
 # Reviews
 
+The bugs below have since been fixed, but for the second review's 4 and 6, which README.md gives as
+limits. On the questions, the owner chose to leave the program as it is.
+
 ## 2027-01-07, of commit 88d0331
 
 ### What I tried
