@@ -11,21 +11,18 @@ None.
 4. The fill-in has exactly one solution. It has no starter letter that it could do without, unless
    I'm told that fewer might do. Both count on the letters of any answer that I give.
 5. Each of my answers is either in the grid or named as left out.
-6. Every clue is on the page in full, reads in the order I typed it, and ends with its lengths, each
-   number whole. No text runs into other text or off the paper. The one exception is that a pile of
-   accents, or a symbol as tall as │, may touch the next line.
-7. The key is for the puzzle that's beside it.
+6. Each square, each letter that's shown, and each clue or word is on my puzzle's pages exactly once,
+   in full, in either size of print. A clue reads in the order I typed it, and ends with its lengths,
+   each number whole. No text runs into other text or off the paper. The one exception is that a pile
+   of accents, or a symbol as tall as │, may touch the next line.
+7. All the sheets in my folder come from one run, so the key is for the puzzle that's beside it.
 8. Numbering my answers changes nothing in the puzzle or its key.
 9. Each line that isn't blank or a comment becomes one answer, or the list is refused with a line's
    number. The one exception is a list that isn't UTF-8, which is refused without a number.
 10. In large print, squares are at least 8 mm, their numbers 9 points and their letters 11. All other
     text is at least 16 points, and margins are at least 10 mm, however long my list or its clues.
-11. Across a large-print puzzle's pages, each square, starter letter, and clue or word appears exactly
-    once, in full. No text runs into other text or off the paper, with rule 6's exception.
-12. All the sheets in my folder come from one run.
-13. The answer that I give is on the fill-in in full, in the squares where the key has it.
-14. Giving an answer changes neither the grid, the key nor the word list.
-15. A list and seed keep their grid from one version to the next, unless more answers are placed.
+11. The answer that I give is on the fill-in in full, in the squares where the key has it. Giving it
+    changes neither the grid, the key nor the word list.
 
 ## Other rules that a user would notice
 - A square holds one digit, or one capital letter in any script but Hebrew and Arabic.
@@ -42,29 +39,24 @@ None.
 - A line's number may be indented, and any kind of space may follow it, such as a no-break space.
   What follows a number is never a comment.
 - The invisible characters that an answer ignores are left off the key, and don't fill a cell or hide
-  a line's number or the headings. A clue keeps them, but needs something else too.
-- A line of only spaces and those invisible characters is blank.
-- Answers touch only where they cross, and never lie side by side.
+  a line's number or the headings. A clue keeps them.
 - If an answer can't be placed, the puzzle is still made, and the exit code is 0.
-- Placing one more answer always beats a tighter grid. The grid is never taller than it's wide.
-- Each clue ends with the lengths of its answer's words, as in (4, 5). They share a line with its last
-  word if a line has room for both. Otherwise they start a line, and only break after their commas.
+- Placing one more answer always beats a tighter grid.
+- A clue's lengths share a line with its last word if a line has room for both. Otherwise they start
+  a line, and only break after their commas.
 - A clue or a title with no letter runs from the left. Digits, punctuation and invisible marks before
   its first letter don't set its direction. A listed answer runs the way of its first letter too.
-- A fill-in has no numbers, and its list has only the words that were placed. It has no starter
-  letters if the words' lengths and crossings, and any given answer, settle it.
+- A fill-in has no numbers.
 - Starter letters are chosen with the given answer already in place, so they may be in other squares
   than without it.
-- --give ignores what an answer does: case, invisible characters and punctuation that gets no square.
-  It doesn't drop a line's number or a clue. If it's repeated, the last one counts, as for any option.
+- --give ignores the invisible characters that an answer does, but it doesn't drop a line's number or
+  a clue. If it's repeated, the last one counts, as for any option.
 - In ordinary print, the puzzle and the key are one page each. What doesn't fit is shrunk, never cut.
   If the puzzle's clues or words would be under 7 points, the program says so, and suggests
   --large-print. It doesn't warn about the numbers in the squares, or about the key.
-- A browser prints a sheet at full size on the paper that was chosen, with no margin of its own.
+- A browser adds no margin of its own when it prints a sheet.
 - A clue with stacked accents, or in a script such as Arabic, has its lines further apart. A grid
   that shows a letter beyond A to Z has all its letters a little smaller.
-- An ordinary word or title in the Cyrillic, Greek, Hebrew or Arabic script isn't cut or refused if it
-  fits with a fifth of its room to spare.
 - Emoji or letters that are joined into one symbol stay on one line, unless they're too wide for it.
   An accent always stays on its letter.
 - In large print, a small grid gets bigger squares, up to 17 mm. A number of five digits is drawn
@@ -75,7 +67,6 @@ None.
 - Each large-print column keeps its first line for a heading. A clue that's taller than the rest of a
   whole column starts straight after the clue before it, and has its number only once.
 - Each page of a large-print fill-in repeats its instructions.
-- Saving removes all the old sheets before it writes any, and writes the key last. So if it fails,
-  the folder may have only some of the old sheets, or only some of the new.
+- If a save fails, the folder may have only some of the old sheets, or only some of the new.
 - A link that has a sheet's name is removed, and what it leads to is left alone. A folder that has
   one is never removed, and the save fails if it needs that name.
