@@ -533,3 +533,78 @@ test "seven names that only fit in one way are placed, and any can be given" wit
     }
   })
 }
+
+test "an answer that's there twice is refused, however it's written" with scenarios {
+  with_tool(() => {
+    expect_refused(
+      "Tee time: Golf\n# Spare\nTEE-TIME: Again\n",
+      "line 3: this answer is already on line 1",
+    )
+  })
+}
+
+test "a spreadsheet's row with no answer is refused" with scenarios {
+  with_tool(() => {
+    expect_refused("Tea\tA drink\n\tAt 4:00 sharp\n", "line 2: there's no answer before the tab")
+  })
+}
+
+test "a list may have a byte-order mark, carriage returns and a loose accent" with scenarios {
+  with_tool(() => {
+    list = "\u{feff}# Party\r\rStraßen-Cafe\u{301}: At 4:00, outside\r"
+    expect run_command("-", input: list) == CommandResult {
+      stdout: "S T R A S S E N C A F \u{c9}\n\n"
+        + "Placed 1 of 1 answer in 12 by 1 squares, with 0 crossings.\n"
+        + "To save it as SVG, add --out FOLDER.\n",
+    }
+  })
+}
+
+test "a ring that reads the same turned over needs one starter" with scenarios {
+  with_tool(() => {
+    expect run_command("- --fill-in --seed 7 --tries 400", input: "Cart\nCrab\nBulk\nTank\n")
+      == CommandResult {
+        stdout: "C A R T\nR . . A\nA . . N\nB U L K\n\n"
+          + "Placed 4 of 4 answers in 4 by 4 squares, with 4 crossings.\n"
+          + "The fill-in has one solution, with 1 starter letter.\n"
+          + "To save it as SVG, add --out FOLDER.\n",
+      }
+  })
+}
+
+test "the last --give counts, and may still leave a need for a starter" with scenarios {
+  with_tool(() => {
+    command = "- --fill-in --tries 200 --give Cup --give Tie"
+    expect run_command(command, input: "Chest\nCup\nCap\nTie\n") == CommandResult {
+      stdout: ". . C H E S T\n. . A . . . I\nC U P . . . E\n\n"
+        + "Placed 4 of 4 answers in 7 by 3 squares, with 3 crossings.\n"
+        + "The fill-in has one solution, with 1 starter letter.\n"
+        + "Given: Tie\nTo save it as SVG, add --out FOLDER.\n",
+    }
+  })
+}
+
+test "a file that has the folder's name is reported, and left alone" with scenarios {
+  with_tool(() => {
+    write_file("party", "A file of my own\n")
+    outcome = run_command("- --out party", input: "Tea: A drink\n")
+    expect outcome.exit_code == 3 and outcome.stdout == ""
+    expect outcome.stderr.contains("isn't a folder")
+    expect read_file("party") == "A file of my own\n"
+  })
+}
+
+test "a list whose name is nearly a sheet's can be read after a save beside it" with scenarios {
+  with_tool(() => {
+    write_file("party/large-key-01.svg", "Cat: A pet\n")
+    expect run_command("- --out party --paper a4", input: "Tea: A drink\n") == CommandResult {
+      stdout: "T E A\n\nPlaced 1 of 1 answer in 3 by 1 squares, with 0 crossings.\n"
+        + "Saved puzzle.svg and key.svg.\n",
+    }
+
+    expect run_command("party/large-key-01.svg") == CommandResult {
+      stdout: "C A T\n\nPlaced 1 of 1 answer in 3 by 1 squares, with 0 crossings.\n"
+        + "To save it as SVG, add --out FOLDER.\n",
+    }
+  })
+}
