@@ -1,6 +1,6 @@
 fn spellings(list: Str) -> List<Text> { parse(list, :optional).map(answer => answer.spelling()) }
 
-fn expect_refused(list: Str, line_number: Int, words: Str) {
+fn expect_mistake(list: Str, line_number: Int, words: Str) {
   for clues in Clues.all {
     expect parse(list, clues) fails refusal
       and refusal.line_number == line_number
@@ -159,14 +159,14 @@ test "any Hebrew or Arabic letter is refused in an answer, and kept in a clue" {
     for code in range[0]..=range[1] {
       letter = character_at(code)
       if not unicode.is_letter(letter) { continue }
-      expect_refused("Te{letter}a: A drink", 1, "right to left")
+      expect_mistake("Te{letter}a: A drink", 1, "right to left")
       expect parse("Tea: {letter}", :required).map(answer => answer.clue) == ["{letter}"]
     }
   }
 }
 
 test "a Hebrew or Arabic answer isn't refused for something that's no use mending" {
-  expect_refused(each("שָׁלוֹם: Peace", "سَلَام", "א: First", "&אב: Father"), 1, "right to left")
+  expect_mistake(each("שָׁלוֹם: Peace", "سَلَام", "א: First", "&אב: Father"), 1, "right to left")
 }
 
 test "Arabic digits and the aleph of mathematics run left to right, and get squares" {
@@ -191,10 +191,10 @@ test "an invisible character doesn't fill a cell or hide a mistake, and a clue k
   for invisible in invisibles.chars {
     expect spellings("Tea:{invisible}\tA drink\t{invisible}") == ["TEA"]
     expect parse("Tea: A{invisible}B", :required).map(answer => answer.clue) == ["A{invisible}B"]
-    expect_refused("Answer{invisible}\tClue {invisible}", 1, "headings")
-    expect_refused("12. {invisible}", 1, "after the number")
-    expect_refused("A{invisible}: One", 1, "two letters")
-    expect_refused("Tea: One\nT{invisible}ea: Two", 2, "already on line 1")
+    expect_mistake("Answer{invisible}\tClue {invisible}", 1, "headings")
+    expect_mistake("12. {invisible}", 1, "after the number")
+    expect_mistake("A{invisible}: One", 1, "two letters")
+    expect_mistake("Tea: One\nT{invisible}ea: Two", 2, "already on line 1")
   }
 }
 
@@ -202,7 +202,7 @@ test "a line of only spaces and invisible characters is blank" {
   for invisible in invisibles.chars {
     for blank in ["{invisible}", " {invisible}\u{a0}{invisible}", "{invisible}\t{invisible}"] {
       expect spellings("Tea\tA drink\n{blank}\nCat\tA pet") == ["TEA", "CAT"]
-      expect_refused("{blank}\nA: One", 2, "two letters")
+      expect_mistake("{blank}\nA: One", 2, "two letters")
 
       // Its tab doesn't give the list columns, so another line can still be indented with one.
       expect spellings("\tTea\n{blank}") == ["TEA"]
@@ -419,7 +419,7 @@ test "however many cells a row has, its clue is just one of them, or it's refuse
     list += "\t{cell.text}"
     if not cell.is_empty { filled.push(cell.text) }
     if filled.size > 1 {
-      expect_refused(list, 2, "columns")
+      expect_mistake(list, 2, "columns")
     } else {
       expect parse(list, :optional).map(answer => answer.clue) == [filled.first() else ""]
     }
@@ -431,7 +431,7 @@ test "headings are refused however they're written, and nothing else is taken fo
   clue = each("Clue", "CLUE", " clue\t", "Clues", "A clue", "Answer")
   list = "Tea: A drink\n{each("", "1.\t")}{answer}{each(":", "\t", ":\t\t")}{clue}"
   if answer.trim().lower_ascii() == "answer" and clue.trim().lower_ascii() == "clue" {
-    expect_refused(list, 2, "headings")
+    expect_mistake(list, 2, "headings")
   } else {
     expect parse(list, :required).size == 2
   }

@@ -6,6 +6,18 @@ import ./samples { drawn, listed }
 
 const small_list = "Tea: A drink\nZoo bus: A ride\nCat: A pet\n"
 
+// What the program prints first for the list Apple, Pear, Plum and Lemon, with 200 tries.
+const fruit_summary = "P E A R . L\n. . P . . E\n. . P L U M\n. . L . . O\n. . E . . N\n\n"
+  + "Placed 4 of 4 answers in 6 by 5 squares, with 3 crossings.\n"
+
+// The same, for a list of just Tea.
+const tea_summary = "T E A\n\nPlaced 1 of 1 answer in 3 by 1 squares, with 0 crossings.\n"
+
+const no_starters = "The fill-in has one solution, with 0 starter letters.\n"
+const one_starter = "The fill-in has one solution, with 1 starter letter.\n"
+const how_to_save = "To save it as SVG, add --out FOLDER.\n"
+const how_to_print = "To print the puzzle, open large-puzzle.html.\n"
+
 fn with_tool(scene: fn()) {
   scenarios.run(main, autostart: false, files: [("list", small_list)], scene)
 }
@@ -14,13 +26,28 @@ fn refusal(exit_code: Int, message: Str) -> CommandResult {
   CommandResult { exit_code, stderr: "crossword: {message}\n" }
 }
 
+fn saved(name: Str) -> Text { read_file("sheets/{name}") else panic("{name} wasn't saved") }
+
+// Returns the names in the folder, apart from any hidden file that a killed save left.
+fn saved_names() -> List<Text> {
+  paths = main_host().edit_disk(disk => disk.files.keys())
+  names: List<Text> = paths.filter_map(path => path.strip_prefix("sheets/"))
+  names.filter(name => not name.starts_with(".")).sorted()
+}
+
+// Returns the text of each of a saved sheet's lines that has this style.
+fn lines_on(name: Str, style: page.Style) -> List<Text> {
+  lines = saved(name).lines().filter(line => line.contains("class=\"{style.name}\""))
+  lines.map(line => line.trim_suffix("</text>").cut_last('>').1 else panic("a tag ends"))
+}
+
 test "the grid is printed, and what couldn't be placed is named" with scenarios {
   with_tool(() => {
     outcome = run_command("list --tries 40")
     expect outcome.exit_code == 0
     expect outcome.stdout.ends_with(
       "\n\nPlaced 2 of 3 answers in 3 by 3 squares, with 1 crossing.\nCouldn't place: Zoo bus\n"
-        + "To save it as SVG, add --out FOLDER.\n"
+        + how_to_save
     )
   })
 }
@@ -38,22 +65,19 @@ test "a list that can't be used is refused" with scenarios {
 test "a numbered list's numbers stay out of the grid" with scenarios {
   with_tool(() => {
     fruits = "1. Apple: A fruit\n2)\tPear: Another\nPlum: Purple\n10. Lemon: Sour\n"
-    expect run_command("- --tries 200", input: fruits) == CommandResult {
-      stdout: "P E A R . L\n. . P . . E\n. . P L U M\n. . L . . O\n. . E . . N\n\n"
-        + "Placed 4 of 4 answers in 6 by 5 squares, with 3 crossings.\n"
-        + "To save it as SVG, add --out FOLDER.\n",
-    }
+    expect run_command("- --tries 200", input: fruits)
+      == CommandResult { stdout: "{fruit_summary}{how_to_save}" }
 
     expect run_command("-", input: "7.\t10 Downing Street\t\tA famous door\n") == CommandResult {
       stdout: "1 0 D O W N I N G S T R E E T\n\n"
         + "Placed 1 of 1 answer in 15 by 1 squares, with 0 crossings.\n"
-        + "To save it as SVG, add --out FOLDER.\n",
+        + how_to_save,
     }
   })
 }
 
 // Expects the list to be refused for both kinds of puzzle, with nothing saved.
-fn expect_refused(list: Str, message: Str) {
+fn expect_list_refused(list: Str, message: Str) {
   for options in ["", "--fill-in"] {
     expect run_command("- -o sheets --tries 1 {options}", input: list) == refusal(1, message)
     expect read_file("sheets/puzzle.svg") is none and read_file("sheets/key.svg") is none
@@ -62,7 +86,7 @@ fn expect_refused(list: Str, message: Str) {
 
 test "a number with nothing after it is refused" with scenarios {
   with_tool(() => {
-    expect_refused(
+    expect_list_refused(
       "3.14: Pi\n11. Tea: A drink\n12.\n",
       "line 3: there's no answer after the number",
     )
@@ -73,7 +97,7 @@ test "a number with nothing after it is refused" with scenarios {
 
 test "a spreadsheet's notes are refused" with scenarios {
   with_tool(() => {
-    expect_refused(
+    expect_list_refused(
       "Apple\tA fruit\nPear\tAnother\task Sue\n",
       "line 2: there's text in more than two columns (keep the answer and its clue)",
     )
@@ -82,7 +106,7 @@ test "a spreadsheet's notes are refused" with scenarios {
 
 test "a spreadsheet's headings are refused" with scenarios {
   with_tool(() => {
-    expect_refused(
+    expect_list_refused(
       "ANSWER\tClue\nApple\tA fruit\n",
       "line 1: these look like headings (remove the line)",
     )
@@ -93,15 +117,15 @@ test "a soft hyphen and a zero-width space get no square" with scenarios {
   with_tool(() => {
     expect run_command("- --fill-in", input: "Re\u{ad}tire\u{200b}\n") == CommandResult {
       stdout: "R E T I R E\n\nPlaced 1 of 1 answer in 6 by 1 squares, with 0 crossings.\n"
-        + "The fill-in has one solution, with 0 starter letters.\n"
-        + "To save it as SVG, add --out FOLDER.\n",
+        + no_starters
+        + how_to_save,
     }
   })
 }
 
 test "a character that's refused is named by its code" with scenarios {
   with_tool(() => {
-    expect_refused(
+    expect_list_refused(
       "Re\u{2063}tire: Stop work\n",
       "line 1: '\u{2063}' can't go in a square (write ANSWER: CLUE); its code is U+2063",
     )
@@ -110,7 +134,7 @@ test "a character that's refused is named by its code" with scenarios {
 
 test "a Hebrew answer is refused, though a clue or a title may be in Hebrew" with scenarios {
   with_tool(() => {
-    expect_refused(
+    expect_list_refused(
       "Peace: שלום in English\nעולם: World\n",
       "line 2: an answer can't have Hebrew or Arabic letters, which run right to left",
     )
@@ -119,8 +143,6 @@ test "a Hebrew answer is refused, though a clue or a title may be in Hebrew" wit
     expect saved("puzzle.svg").contains(">עולם<") and saved("puzzle.svg").contains("שלום")
   })
 }
-
-fn saved(name: Str) -> Text { read_file("sheets/{name}") else panic("{name} wasn't saved") }
 
 test "a puzzle and its key are saved, with the user's text escaped" with scenarios {
   with_tool(() => {
@@ -184,7 +206,7 @@ test "a fill-in needs no clues" with scenarios {
   with_tool(() => {
     outcome = run_command("- --fill-in -o sheets --tries 40", input: "cat\ncow")
     expect outcome.exit_code == 0
-    expect outcome.stdout.contains("The fill-in has one solution, with 1 starter letter.\n")
+    expect outcome.stdout.contains(one_starter)
     expect saved("puzzle.svg").count("class=\"letter\"") == 1
     expect saved("puzzle.svg").contains(">COW<") and not saved("puzzle.svg").contains("number")
     expect saved("key.svg").count("class=\"letter\"") == 5
@@ -230,22 +252,11 @@ test "the print is called small just when it's under 7 points" with scenarios {
   })
 }
 
-// Returns the names in the folder, apart from any hidden file that a killed save left.
-fn saved_names() -> List<Text> {
-  paths = main_host().edit_disk(disk => disk.files.keys())
-  names: List<Text> = paths.filter_map(path => path.strip_prefix("sheets/"))
-  names.filter(name => not name.starts_with(".")).sorted()
-}
-
-const how_to_print = "To print the puzzle, open large-puzzle.html.\n"
-
 test "large print is saved a page to a file, until an ordinary save replaces it" with scenarios {
   with_tool(() => {
     fruits = "Apple: A fruit\nPear: Another\nPlum: Purple\nLemon: Sour\n"
     expect run_command("- --tries 200 --large-print -o sheets", input: fruits) == CommandResult {
-      stdout: "P E A R . L\n. . P . . E\n. . P L U M\n. . L . . O\n. . E . . N\n\n"
-        + "Placed 4 of 4 answers in 6 by 5 squares, with 3 crossings.\n"
-        + "Saved the puzzle on 2 pages and the key on 2 pages.\n{how_to_print}",
+      stdout: "{fruit_summary}Saved the puzzle on 2 pages and the key on 2 pages.\n{how_to_print}",
     }
 
     expect saved_names().join(" ")
@@ -307,10 +318,7 @@ test "without a folder, large print changes nothing in the terminal" with scenar
     expect run_command("list --tries 40 --fill-in --large-print")
       == run_command("list --tries 40 --fill-in")
     expect run_command("- --large-print", input: "Tea: A drink\n \u{200b}\u{ad}\n")
-      == CommandResult {
-        stdout: "T E A\n\nPlaced 1 of 1 answer in 3 by 1 squares, with 0 crossings.\n"
-          + "To save it as SVG, add --out FOLDER.\n",
-      }
+      == CommandResult { stdout: "{tea_summary}{how_to_save}" }
   })
 }
 
@@ -367,13 +375,6 @@ test "a run in large print takes turns with another" with scenarios {
 
 const gift_list = "1. Gold watch: A parting gift\n2. Nap\n3. Pension\n4. Garden\n"
 const honor_list = "Congratulations, Elizabeth\nZoo\n1984\n"
-const no_starters = "The fill-in has one solution, with 0 starter letters.\n"
-
-// Returns the text of each of a saved sheet's lines that has this style.
-fn lines_on(name: Str, style: page.Style) -> List<Text> {
-  lines = saved(name).lines().filter(line => line.contains("class=\"{style.name}\""))
-  lines.map(line => line.trim_suffix("</text>").cut_last('>').1 else panic("a tag ends"))
-}
 
 // Returns the letters in a saved sheet's squares, in reading order.
 fn letters_on(name: Str) -> Text { lines_on(name, :letter).join("") }
@@ -381,11 +382,7 @@ fn letters_on(name: Str) -> Text { lines_on(name, :letter).join("") }
 test "a given answer is named as the key spells it, and isn't counted as starters" with scenarios {
   with_tool(() => {
     expect run_command("- --tries 200 --fill-in --give apple", input: "Apple\nPear\nPlum\nLemon\n")
-      == CommandResult {
-        stdout: "P E A R . L\n. . P . . E\n. . P L U M\n. . L . . O\n. . E . . N\n\n"
-          + "Placed 4 of 4 answers in 6 by 5 squares, with 3 crossings.\n"
-          + "{no_starters}Given: Apple\nTo save it as SVG, add --out FOLDER.\n",
-      }
+      == CommandResult { stdout: "{fruit_summary}{no_starters}Given: Apple\n{how_to_save}" }
 
     expect run_command("- --tries 40 --fill-in --give cow", input: "cat\ncow").stdout
       .contains("{no_starters}Given: cow\n")
@@ -451,10 +448,8 @@ test "a clue of only invisible characters is missing, though a fill-in needs non
     expect run_command("-", input: "Nap\t\u{200b}\nPlan\tIdea\n") == refusal(1, "line 1: {missing}")
     expect run_command("-", input: "Plan: Idea\nNap: \u{2060} \u{ad}\n")
       == refusal(1, "line 2: {missing}")
-    expect run_command("- --fill-in", input: "Tea: \u{200b}\n") == CommandResult {
-      stdout: "T E A\n\nPlaced 1 of 1 answer in 3 by 1 squares, with 0 crossings.\n"
-        + "{no_starters}To save it as SVG, add --out FOLDER.\n",
-    }
+    expect run_command("- --fill-in", input: "Tea: \u{200b}\n")
+      == CommandResult { stdout: "{tea_summary}{no_starters}{how_to_save}" }
   })
 }
 
@@ -497,8 +492,7 @@ test "a Hebrew, Russian or Arabic title that fits on two lines takes two" with s
   with_tool(() => {
     command = "- --large-print -o sheets --paper {paper} --title '{title}'"
     expect run_command(command, input: "Tea: שתייה חמה, מתוקה, ריחנית, וטעימה\n") == CommandResult {
-      stdout: "T E A\n\nPlaced 1 of 1 answer in 3 by 1 squares, with 0 crossings.\n"
-        + "Saved the puzzle on 2 pages and the key on 2 pages.\n{how_to_print}",
+      stdout: "{tea_summary}Saved the puzzle on 2 pages and the key on 2 pages.\n{how_to_print}",
     }
 
     lines = lines_on("large-puzzle-1.svg", :title)
@@ -521,7 +515,7 @@ test "seven names that only fit in one way are placed, and any can be given" wit
       stdout: ". . . B R U C E\n. . . . . M . .\n. . F . P A M .\n. . L . E . . .\n"
         + ". . O T T O . .\nG U Y . E . . .\n. . D . R . . .\n\n"
         + "Placed 7 of 7 answers in 8 by 7 squares, with 6 crossings.\n"
-        + "To save it as SVG, add --out FOLDER.\n",
+        + how_to_save,
     }
 
     names = "Floyd\nUma\nHolly\nLuke\nKeith\nFlo\nZoe\n"
@@ -529,14 +523,14 @@ test "seven names that only fit in one way are placed, and any can be given" wit
       stdout: ". . . K . . . . . Z\nL U K E . . . F L O\n. M . I . . . L . E\n"
         + ". A . T . . . O . .\n. . . H O L L Y . .\n. . . . . . . D . .\n\n"
         + "Placed 7 of 7 answers in 10 by 6 squares, with 6 crossings.\n"
-        + "{no_starters}Given: Uma\nTo save it as SVG, add --out FOLDER.\n",
+        + "{no_starters}Given: Uma\n{how_to_save}",
     }
   })
 }
 
 test "an answer that's there twice is refused, however it's written" with scenarios {
   with_tool(() => {
-    expect_refused(
+    expect_list_refused(
       "Tee time: Golf\n# Spare\nTEE-TIME: Again\n",
       "line 3: this answer is already on line 1",
     )
@@ -545,7 +539,10 @@ test "an answer that's there twice is refused, however it's written" with scenar
 
 test "a spreadsheet's row with no answer is refused" with scenarios {
   with_tool(() => {
-    expect_refused("Tea\tA drink\n\tAt 4:00 sharp\n", "line 2: there's no answer before the tab")
+    expect_list_refused(
+      "Tea\tA drink\n\tAt 4:00 sharp\n",
+      "line 2: there's no answer before the tab",
+    )
   })
 }
 
@@ -555,7 +552,7 @@ test "a list may have a byte-order mark, carriage returns and a loose accent" wi
     expect run_command("-", input: list) == CommandResult {
       stdout: "S T R A S S E N C A F \u{c9}\n\n"
         + "Placed 1 of 1 answer in 12 by 1 squares, with 0 crossings.\n"
-        + "To save it as SVG, add --out FOLDER.\n",
+        + how_to_save,
     }
   })
 }
@@ -566,8 +563,8 @@ test "a ring that reads the same turned over needs one starter" with scenarios {
       == CommandResult {
         stdout: "C A R T\nR . . A\nA . . N\nB U L K\n\n"
           + "Placed 4 of 4 answers in 4 by 4 squares, with 4 crossings.\n"
-          + "The fill-in has one solution, with 1 starter letter.\n"
-          + "To save it as SVG, add --out FOLDER.\n",
+          + one_starter
+          + how_to_save,
       }
   })
 }
@@ -578,8 +575,8 @@ test "the last --give counts, and may still leave a need for a starter" with sce
     expect run_command(command, input: "Chest\nCup\nCap\nTie\n") == CommandResult {
       stdout: ". . C H E S T\n. . A . . . I\nC U P . . . E\n\n"
         + "Placed 4 of 4 answers in 7 by 3 squares, with 3 crossings.\n"
-        + "The fill-in has one solution, with 1 starter letter.\n"
-        + "Given: Tie\nTo save it as SVG, add --out FOLDER.\n",
+        + one_starter
+        + "Given: Tie\n{how_to_save}",
     }
   })
 }
@@ -597,14 +594,11 @@ test "a file that has the folder's name is reported, and left alone" with scenar
 test "a list whose name is nearly a sheet's can be read after a save beside it" with scenarios {
   with_tool(() => {
     write_file("party/large-key-01.svg", "Cat: A pet\n")
-    expect run_command("- --out party --paper a4", input: "Tea: A drink\n") == CommandResult {
-      stdout: "T E A\n\nPlaced 1 of 1 answer in 3 by 1 squares, with 0 crossings.\n"
-        + "Saved puzzle.svg and key.svg.\n",
-    }
+    expect run_command("- --out party --paper a4", input: "Tea: A drink\n")
+      == CommandResult { stdout: "{tea_summary}Saved puzzle.svg and key.svg.\n" }
 
     expect run_command("party/large-key-01.svg") == CommandResult {
-      stdout: "C A T\n\nPlaced 1 of 1 answer in 3 by 1 squares, with 0 crossings.\n"
-        + "To save it as SVG, add --out FOLDER.\n",
+      stdout: "C A T\n\nPlaced 1 of 1 answer in 3 by 1 squares, with 0 crossings.\n" + how_to_save,
     }
   })
 }
