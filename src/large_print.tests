@@ -1,31 +1,17 @@
 import ./bounds
 import ./fill_in { FillIn }
-import ./grid { Frame, Square }
 import ./page { Item, ItemKind, Section, Style }
-import ./samples
+import ./samples { party, sheet_with }
 import ./search
 import ./sheets
 import ./svg
 
 const mm = 72.0 / 25.4
 
-// The grid has only two squares, in opposite corners.
-fn sample(width: Int, height: Int, clues: [Text] = ["Clue"], number: Int = 12) -> Content {
-  corners = [Square { row: -3, column: 5 }, Square { row: height - 4, column: width + 4 }]
-  Content {
-    title: "Title",
-    subtitle: "Answer key",
-    frame: Frame.around(corners[0]).including(corners[1]),
-    tiles: corners.map(square => Tile { square, number, letter: 'W' }),
-    sections: [
-      Section {
-        heading: "Couldn't place",
-        items: clues.map(text => Item { label: "{number}", text }),
-      },
-    ],
-    item_kind: :clue,
-    least_column_width: 160.0,
-  }
+// Returns one section, which has the longest heading that a sheet can.
+fn listing(clues: [Text] = ["Clue"], number: Int = 12) -> List<Section> {
+  items = clues.map(text => Item { label: "{number}", text })
+  [Section { heading: "Couldn't place", items }]
 }
 
 fn texts(sheet: Page, style: Style) -> List<Text> {
@@ -37,9 +23,9 @@ fn captions(content: Content) -> List<Text> {
 }
 
 test "every page has the titles and its number, and a part says where it goes" {
-  expect captions(sample(23, 23))
+  expect captions(sheet_with(23, 23, listing()))
     == ["Title|Answer key|Page 1 of 2", "Title|Answer key|Page 2 of 2"]
-  expect captions(sample(25, 24)) == [
+  expect captions(sheet_with(25, 24, listing())) == [
     "Title|Answer key|Row 1, column 1|Page 1 of 5",
     "Title|Answer key|Row 1, column 2|Page 2 of 5",
     "Title|Answer key|Row 2, column 1|Page 3 of 5",
@@ -49,12 +35,12 @@ test "every page has the titles and its number, and a part says where it goes" {
 }
 
 test "instructions have a line for each sentence" {
-  content = Content { ..sample(5, 5), subtitle: "Fit each word. There's one way." }
+  content = Content { ..sheet_with(5, 5, listing()), subtitle: "Fit each word. There's one way." }
   expect captions(content)[0] == "Title|Fit each word.|There's one way.|Page 1 of 2"
 }
 
 test "an empty part has a page, and the parts' edges match" {
-  pages = arrange(sample(25, 24), each(Paper.all))
+  pages = arrange(sheet_with(25, 24, listing()), each(Paper.all))
   expect pages.map(sheet => sheet.cells.map(cell => cell.side)) == [[40.0], [], [], [40.0], []]
   expect pages.filter_map(sheet => sheet.panel).map(panel => (panel.width, panel.height))
     == [(520.0, 480.0), (480.0, 480.0), (520.0, 480.0), (480.0, 480.0)]
@@ -96,14 +82,15 @@ fn expect_legible(sheet: Page) {
 }
 
 test "the biggest part fits below the longest titles, and any number fits in its square" {
-  content = sample(23, 23, number: each(1, 9999, 10_000, 100_000))
+  number = each(1, 9999, 10_000, 100_000)
+  content = sheet_with(23, 23, listing(number: number), number)
   tallest = Content { ..content, title: title_of(3), subtitle: title_of(2) }
   for sheet in arrange(tallest, each(Paper.all)) { expect_legible(sheet) }
 }
 
 test "a number is only narrowed once it has five digits" {
   number = each(9999, 10_000)
-  image = svg.document(arrange(sample(23, 23, number: number), :a4)[0])
+  image = svg.document(arrange(sheet_with(23, 23, listing(number: number), number), :a4)[0])
   expect image.contains("textLength") == (number == 10_000)
   expect image.contains(`textLength="20.70" lengthAdjust="spacingAndGlyphs">`) == (number == 10_000)
 }
@@ -121,7 +108,12 @@ test "nothing is too small, overlaps or is in the margin" (
 ) {
   clues = lengths.first_items(20)
     .map(((words, letters)) => "Wide it ".repeat(words) + "m".repeat(letters))
-  content = Content { ..sample(width, height, clues), title: title_of(title_lines), item_kind }
+  content = Content {
+    ..sheet_with(width, height, listing(clues)),
+    title: title_of(title_lines),
+    item_kind,
+  }
+
   pages = arrange(content, paper)
   for sheet in pages { expect_legible(sheet) }
   shown = pages.flat_map(sheet => texts(sheet, :body)).map(text => text.trim_suffix("-"))
@@ -129,7 +121,7 @@ test "nothing is too small, overlaps or is in the margin" (
 }
 
 test "the retirement example's puzzle takes three pages at most" {
-  puzzle = search.interlock(samples.party(), 1, 200)
+  puzzle = search.interlock(party(), 1, 200)
   for title in ["Crossword", title_of(3)] {
     for paper in Paper.all {
       expect arrange(sheets.crossword(puzzle, title), paper).size <= 3

@@ -1,22 +1,14 @@
 import ./bounds
+import ./samples { sheet_with }
 
 type Extent = Int where 1 <= it <= 60
 
-fn sample(title: Str, rows: Int, columns: Int, clues: [Text]) -> Content {
-  corners = [Square { row: -3, column: 5 }, Square { row: rows - 3, column: columns + 5 }]
+fn across_and_down(clues: [Text]) -> List<Section> {
   items = List.filled_by(clues.size, at => Item { label: "{at * 7}", text: clues[at] })
-  Content {
-    title,
-    subtitle: "A subtitle",
-    frame: Frame.around(corners[0]).including(corners[1]),
-    tiles: corners.map(square => Tile { square, number: 12, letter: 'W' }),
-    sections: [
-      Section { heading: "Across", items: items[..items.size / 2] },
-      Section { heading: "Down", items: items[items.size / 2..] },
-    ],
-    item_kind: :clue,
-    least_column_width: 160.0,
-  }
+  [
+    Section { heading: "Across", items: items[..items.size / 2] },
+    Section { heading: "Down", items: items[items.size / 2..] },
+  ]
 }
 
 test "every clue is on the paper in full, and nothing overlaps" (
@@ -27,7 +19,8 @@ test "every clue is on the paper in full, and nothing overlaps" (
   clue_lengths: List<Extent>,
 ) {
   clues = clue_lengths.first_items(20).map(length => "Wide it ".repeat(length) + "end")
-  page = arrange(sample("Title ".repeat(title_length) + "end", rows, columns, clues), paper)
+  content = sheet_with(columns + 1, rows + 1, across_and_down(clues))
+  page = arrange(Content { ..content, title: "Title ".repeat(title_length) + "end" }, paper)
   shown = page.lines.filter(line => line.style is :body).map(line => line.text)
   expect shown.join(" ") == clues.join(" ")
 
@@ -42,11 +35,11 @@ test "every clue is on the paper in full, and nothing overlaps" (
 }
 
 test "a small puzzle isn't shrunk" {
-  expect arrange(sample("Title", 9, 9, ["One", "Two"]), each(Paper.all)).zoom == 1.0
+  expect arrange(sheet_with(10, 10, across_and_down(["One", "Two"])), each(Paper.all)).zoom == 1.0
 }
 
 test "a heading stays above its first item" {
-  page = arrange(sample("Title", 9, 9, List.filled(each(2..20), "Clue")), :letter)
+  page = arrange(sheet_with(10, 10, across_and_down(List.filled(each(2..20), "Clue"))), :letter)
   for at, line in page.lines {
     if line.style is :heading {
       expect page.lines[at + 1].y > line.y and page.lines[at + 1].x < line.x + 30.0
@@ -65,7 +58,7 @@ test "each number and letter is in its own square, and the squares make the grid
 ) {
   squares = Set.of(([first] + rest).map(((row, column)) => Square { row: row - 9, column })).keys()
   var content = Content {
-    ..sample("Title", 1, 1, ["Clue"]),
+    ..sheet_with(2, 2, across_and_down(["Clue"])),
     frame: Frame.around(squares[0]),
     tiles: [],
   }
@@ -121,7 +114,7 @@ test "each item is under its own heading, and starts beside its own label" (
     sections.push(section)
   }
 
-  content = Content { ..sample("Title", 9, 9, []), sections, least_column_width: each(88.0, 160.0) }
+  content = Content { ..sheet_with(10, 10, sections), least_column_width: each(88.0, 160.0) }
   lines = arrange(content, paper).reading_order()
   read = lines.map(line => match line.style {
     :heading => "[{line.text}]"

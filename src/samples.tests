@@ -1,6 +1,7 @@
 // Helpers for the other modules' tests.
 import ./answers { Answer }
-import ./grid { Grid, Square }
+import ./grid { Frame, Grid, Square }
+import ./page { Content, Section, Tile }
 
 // Returns the grid that has these rows, where a dot is an empty square.
 pub fn drawn(rows: [Str]) -> Grid {
@@ -45,4 +46,18 @@ pub fn generated(first: ShortWord, rest: [ShortWord], limit: Size) -> List<Answe
   }
 
   listed(words.first_items(limit).join(" "))
+}
+
+// Returns a sheet whose grid has only two squares, in opposite corners, and both have this number.
+pub fn sheet_with(width: Int, height: Int, sections: [Section], number: Int = 12) -> Content {
+  corners = [Square { row: -3, column: 5 }, Square { row: height - 4, column: width + 4 }]
+  Content {
+    title: "Title",
+    subtitle: "Answer key",
+    frame: Frame.around(corners[0]).including(corners[1]),
+    tiles: corners.map(square => Tile { square, number, letter: 'W' }),
+    sections,
+    item_kind: :clue,
+    least_column_width: 160.0,
+  }
 }
