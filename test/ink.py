@@ -14,10 +14,11 @@ import sys
 import unicodedata
 import zlib
 
+from support import MM, run_program
+
 BROWSER = shutil.which("chromium") or shutil.which("google-chrome")
 ROUNDING = 0.25  # In points. The browser rounds each letter's outline.
 GUTTER = 16
-MM = 72 / 25.4
 PAPERS = {"letter": (612, 792), "a4": (595.3, 841.9)}
 
 # A browser rounds to its pixels, so each sheet is enlarged before it's measured.
@@ -70,9 +71,7 @@ Sheet = collections.namedtuple("Sheet", "paper panel cells lines")
 
 def made(clues, *options):
     """Returns the SVG of each of the puzzle's pages, and then of its key's."""
-    lines = "".join(f"{word}: {clue}\n" for word, clue in clues.items())
-    command = [os.environ["PROGRAM"], "-", "--out", "sheets", "--tries", "1", *options]
-    subprocess.run(command, input=lines.encode(), stdout=subprocess.DEVNULL, check=True)
+    run_program(clues, "--out", "sheets", "--tries", "1", *options)
     return [file.read_text("utf-8") for name in ["puzzle", "key"] for file in pathlib.Path("sheets").glob(f"*{name}*.svg")]
 
 

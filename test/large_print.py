@@ -1,48 +1,31 @@
 #!/usr/bin/env python3
 """Joins up the large-print pages that $PROGRAM saves, and compares them with its ordinary sheets."""
+import functools
 import math
 import os
 import pathlib
-import random
 import re
-import subprocess
-import xml.etree.ElementTree as tree
 
-SVG = "{http://www.w3.org/2000/svg}"
-MM = 72 / 25.4
+from support import LATIN, MM, USUAL_LENGTHS, Page, made_up, measures, run_program
 
 
-def lengths(element, *names):
-    return [float(element.get(name)) for name in names]
+def squares_on(page, left, top, side):
+    """Returns the color, number and letter of each square, given where the whole grid's corner is."""
+    def square_of(element):
+        x, y = measures(element, "x", "y")
+        return (y - top + 0.5) // side, (x - left + 0.5) // side
 
-
-class Page:
-    def __init__(self, path):
-        self.root = tree.parse(path).getroot()
-        self.cells = list(self.root.find(SVG + "g"))
-        self.lines = list(self.root.iter(SVG + "text"))
-        self.panels = self.root.findall(SVG + "rect")[1:]
-
-    def texts(self, style):
-        return [line.text for line in self.lines if line.get("class") == style]
-
-    def squares(self, left, top, side):
-        """Returns the color, number and letter of each square, given where the whole grid's corner is."""
-        def square_of(element):
-            x, y = lengths(element, "x", "y")
-            return (y - top + 0.5) // side, (x - left + 0.5) // side
-
-        squares = {square_of(cell): [cell.get("fill")] for cell in self.cells}
-        assert len(squares) == len(self.cells)
-        for line in self.lines:
-            if line.get("class") in ["number", "letter"]:
-                squares[square_of(line)].append(line.text)
-        return list(squares.items())
+    squares = {square_of(cell): [cell.get("fill")] for cell in page.cells}
+    assert len(squares) == len(page.cells)
+    for line in page.lines:
+        if line.get("class") in ["number", "letter"]:
+            squares[square_of(line)].append(line.text)
+    return list(squares.items())
 
 
 def check_sizes(page):
     assert page.root.get("viewBox") == f"0 0 {page.root.get('width')} {page.root.get('height')}".replace("pt", "")
-    assert all(min(lengths(cell, "width", "height")) >= 8 * MM for cell in page.cells)
+    assert all(min(measures(cell, "width", "height")) >= 8 * MM for cell in page.cells)
     for line in page.lines:
         assert float(line.get("font-size")) >= {"number": 9, "letter": 11}.get(line.get("class"), 16)
 
@@ -58,10 +41,10 @@ def check_grid(pages, ordinary, width, height):
         assert (f"Row {row + 1}, column {column + 1}" in page.texts("subtitle")) == (len(parts) > 1)
         beside = sum(float(other.panels[0].get("width")) for other in parts[at - column:at])
         above = sum(float(other.panels[0].get("height")) for other in parts[column:at:columns])
-        left, top = lengths(page.panels[0], "x", "y")
-        joined += page.squares(left - beside, top - above, side)
-    xs, ys = zip(*(lengths(cell, "x", "y") for cell in ordinary.cells))
-    assert sorted(joined) == sorted(ordinary.squares(min(xs), min(ys), (max(xs) - min(xs)) / (width - 1)))
+        left, top = measures(page.panels[0], "x", "y")
+        joined += squares_on(page, left - beside, top - above, side)
+    xs, ys = zip(*(measures(cell, "x", "y") for cell in ordinary.cells))
+    assert sorted(joined) == sorted(squares_on(ordinary, min(xs), min(ys), (max(xs) - min(xs)) / (width - 1)))
 
 
 def listing(pages):
@@ -80,10 +63,8 @@ def listing(pages):
 
 
 def check(clues, *options):
-    lines = "".join(f"{word}: {clue}\n" for word, clue in clues.items())
-    for more in [["--out", "ordinary"], ["--out", "large", "--large-print"]]:
-        command = [os.environ["PROGRAM"], "-", "--tries", "1", *options, *more]
-        printed = subprocess.run(command, input=lines, text=True, stdout=subprocess.PIPE, check=True).stdout
+    run_program(clues, "--tries", "1", *options, "--out", "ordinary")
+    printed = run_program(clues, "--tries", "1", *options, "--out", "large", "--large-print")
     assert "The print is small" not in printed
     width, height = map(int, re.search(r"in (\d+) by (\d+) squares", printed).groups())
     names = {"large-puzzle.html"}
@@ -110,22 +91,19 @@ def check_links():
     assert pathlib.Path("mine").read_text() == "Mine"
 
 
-def made_up(count, alphabet, sizes):
-    """One clue in fifty is taller than a column, and one answer, 77, can't be placed."""
-    rng = random.Random(count)
-    clues = {"77": "Left out"}
-    while len(clues) < count:
-        word_count = 400 if len(clues) % 50 == 0 else rng.randint(1, 30)
-        clue = ["".join(rng.choices("aefilmnrstw<&", k=rng.randint(1, 9))) for _ in range(word_count)]
-        clues["".join(rng.choices(alphabet, k=rng.choice(sizes)))] = " ".join(clue)
-    return clues
+def clue_of_any_length(rng, at):
+    """One clue in fifty is taller than a column."""
+    word_count = 400 if at % 50 == 0 else rng.randint(1, 30)
+    return " ".join("".join(rng.choices("aefilmnrstw<&", k=rng.randint(1, 9))) for _ in range(word_count))
 
+
+made_up_list = functools.partial(made_up, clue_for=clue_of_any_length, has_left_out=True)
 
 # The longest comes first, so that the others have its pages to remove.
-check(made_up(1000, "AAEEEIOUBCDGHLMNPRSST", range(3, 12)))
-check(made_up(80, "AAEEEIOUBCDGHLMNPRSST", range(3, 12)), "--paper", "a4")
-check(made_up(120, "AAEEEIOUBCDGHLMNPRSST", range(3, 12)), "--fill-in")
-check(made_up(12, "AET", [4]), "--fill-in", "--paper", "a4")
-many = made_up(120, "AAEEEIOUBCDGHLMNPRSST", range(3, 12))
+check(made_up_list(1000, LATIN, USUAL_LENGTHS))
+check(made_up_list(80, LATIN, USUAL_LENGTHS), "--paper", "a4")
+check(made_up_list(120, LATIN, USUAL_LENGTHS), "--fill-in")
+check(made_up_list(12, "AET", [4]), "--fill-in", "--paper", "a4")
+many = made_up_list(120, LATIN, USUAL_LENGTHS)
 check(many | {"Thirty-seven years of service": ""}, "--fill-in", "--give", "thirty seven years of service")
 check_links()

@@ -1,31 +1,32 @@
 #!/usr/bin/env python3
 """Runs the built program, $PROGRAM, and checks the rules on nothing but the SVG that it saves."""
+import functools
 import itertools
-import os
 import pathlib
-import random
-import subprocess
-import xml.etree.ElementTree as tree
 
-SVG = "{http://www.w3.org/2000/svg}"
+from support import LATIN, LEFT_OUT, USUAL_LENGTHS, Page, made_up, measures, run_program
+
 STEPS = {"Across": (0, 1), "Down": (1, 0)}
 FEWER_MIGHT_DO = "Fewer might do"
 
 
-class Sheet:
+class Sheet(Page):
+    """An ordinary sheet, read as its squares and the sections of text below them."""
+
     def __init__(self, path):
-        root = tree.parse(path).getroot()
-        cells = [(float(cell.get("y")), float(cell.get("x"))) for cell in root.find(SVG + "g")]
-        top, left = (min(axis) for axis in zip(*cells))
-        side = float(root.find(SVG + "g")[0].get("width"))
+        super().__init__(path)
+        corners = [measures(cell, "y", "x") for cell in self.cells]
+        top, left = (min(axis) for axis in zip(*corners))
+        [side] = measures(self.cells[0], "width")
         self.fills = {(round((y - top) / side), round((x - left) / side)): cell.get("fill")
-                      for (y, x), cell in zip(cells, root.find(SVG + "g"))}
+                      for (y, x), cell in zip(corners, self.cells)}
         self.squares = set(self.fills)
         self.numbers, self.letters, self.sections = {}, {}, {}
-        scale = float(root.get("width").removesuffix("pt")) / float(root.get("viewBox").split()[2])
-        for text in root.iter(SVG + "text"):
+        scale = float(self.root.get("width").removesuffix("pt")) / float(self.root.get("viewBox").split()[2])
+        for text in self.lines:
             style = text.get("class")
-            square = ((float(text.get("y")) - top) // side, (float(text.get("x")) - left) // side)
+            y, x = measures(text, "y", "x")
+            square = ((y - top) // side, (x - left) // side)
             if style == "number":
                 self.numbers[square] = int(text.text)
             elif style == "letter":
@@ -61,14 +62,12 @@ class Sheet:
 
 def make(clues, *options):
     """Returns the puzzle, its key, the word in each run and what was printed, having checked the key."""
-    lines = "".join(f"{word}: {clue}\n" for word, clue in clues.items())
-    command = [os.environ["PROGRAM"], "-", "--out", "sheets", *options]
-    printed = subprocess.run(command, input=lines, text=True, stdout=subprocess.PIPE, check=True).stdout
+    printed = run_program(clues, "--out", "sheets", *options)
     puzzle, key = Sheet("sheets/puzzle.svg"), Sheet("sheets/key.svg")
     assert puzzle.squares == key.squares == set(key.letters) and key.is_connected()
     words = ["".join(key.letters[square] for square in run) for _, run in key.runs()]
-    assert sorted(words + ["77"]) == sorted(clues)
-    assert key.sections["Couldn't place"] == {None: ["77"]} and "Couldn't place: 77\n" in printed
+    assert sorted(words + [LEFT_OUT]) == sorted(clues)
+    assert key.sections["Couldn't place"] == {None: [LEFT_OUT]} and f"Couldn't place: {LEFT_OUT}\n" in printed
     assert ("The print is small" in printed) == (puzzle.print_size < 7)
     return puzzle, key, words, printed
 
@@ -123,7 +122,7 @@ def check_each_given(clues):
     """Returns the number of starters that each answer leaves a need for."""
     check_fill_in(clues, "--tries", "1")
     key, counts = pathlib.Path("sheets/key.svg").read_bytes(), []
-    for word in sorted(set(clues) - {"77"}):
+    for word in sorted(set(clues) - {LEFT_OUT}):
         counts.append(check_fill_in(clues, "--tries", "1", given=word))
         assert pathlib.Path("sheets/key.svg").read_bytes() == key
     return counts
@@ -131,24 +130,19 @@ def check_each_given(clues):
 
 def check_giving_up():
     """Every word of six As and Bs is too repetitive a list for the search to settle."""
-    clues = {"".join(word): "" for word in itertools.product("AB", repeat=6)} | {"77": ""}
+    clues = {"".join(word): "" for word in itertools.product("AB", repeat=6)} | {LEFT_OUT: ""}
     puzzle, _, _, printed = make(clues, "--fill-in", "--tries", "1")
     assert f"with {len(puzzle.letters)} starter letters. {FEWER_MIGHT_DO}" in printed
 
 
-def made_up(count, alphabet, lengths):
-    """Returns that many answers with their clues. One of them, 77, can't cross any other."""
-    rng = random.Random(count)
-    clues = {"77": "Left out"}
-    while len(clues) < count:
-        word = "".join(rng.choices(alphabet, k=rng.choice(lengths)))
-        clues[word] = f"Clue <{len(clues)}> " + " ".join(rng.choices(["&", "so", "on", "forth"], k=12))
-    return clues
+def clue_with_markup(rng, at):
+    return f"Clue <{at}> " + " ".join(rng.choices(["&", "so", "on", "forth"], k=12))
 
 
-check_crossword(made_up(30, "AAEEEIOUBCDGHLMNPRSST", range(3, 12)))
-check_crossword(made_up(1000, "AAEEEIOUBCDGHLMNPRSST", range(3, 12)))
-assert check_fill_in(made_up(30, "AEIRST", range(4, 7))) == 0  # Its crossings settle it.
-assert check_fill_in(made_up(12, "AET", [4])) > 0
-assert max(check_each_given(made_up(12, "AET", [4]))) > 0
+made_up_list = functools.partial(made_up, clue_for=clue_with_markup, has_left_out=True)
+check_crossword(made_up_list(30, LATIN, USUAL_LENGTHS))
+check_crossword(made_up_list(1000, LATIN, USUAL_LENGTHS))
+assert check_fill_in(made_up_list(30, "AEIRST", range(4, 7))) == 0  # Its crossings settle it.
+assert check_fill_in(made_up_list(12, "AET", [4])) > 0
+assert max(check_each_given(made_up_list(12, "AET", [4]))) > 0
 check_giving_up()
