@@ -1,5 +1,8 @@
+import ./page { Item }
+
 // Below its heading, a column has room for ten lines of one item, or eight items of one line.
 const area = Area { left: 30.0, top: 100.0, width: 552.0, height: 235.0 }
+const line_height = 20.0
 
 // Returns a clue of this many lines.
 fn clue(line_count: Int) -> Item {

@@ -1,9 +1,10 @@
 // Arranges a sheet in large print, on as many pages as it takes. Lengths are in points.
-import ./flow { Area, text_size }
-import ./page { Content, Page, Panel, Paper, Tile, may_have_accents, title_size }
+import ./flow { Area }
+import ./page { Content, Page, Panel, Paper, Print, Tile, may_have_accents, title_size }
 import ./parts { Part }
 import ./typeset
 
+const text_size = Print.large.text_size
 const least_side = 23  // A little over 8 mm.
 const most_side = 48
 

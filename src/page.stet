@@ -1,5 +1,6 @@
 // Arranges a title, a grid and columns of text on one sheet of paper. Lengths are in points.
 import ./grid { Frame, Square }
+import ./paragraphs
 import ./text_direction
 import ./typeset
 
@@ -8,9 +9,10 @@ pub table Paper | width: F64 | height: F64 {
   a4            | 595.3      | 841.9
 }
 
-pub table Print | margin: F64 {
-  ordinary      | 40.0
-  large         | 30.0
+// The margin is on all four sides, and the text's size is that of clues and answers.
+pub table Print | margin: F64 | text_size: F64 {
+  ordinary      | 40.0        | 10.0
+  large         | 30.0        | 16.0
 }
 
 // What's shown in one square of the grid.
@@ -56,6 +58,10 @@ pub data Line {
   narrowed_to: F64? = none,  // A width that it's squeezed into, at its full height.
 }
 
+pub fn Line.moved(self, right: F64, down: F64) -> Line {
+  Line { ..self, x: right + @x, y: down + @y }
+}
+
 pub data Cell { x: F64, y: F64, side: F64, is_starter: Bool }
 
 // A tint behind the grid. Without it, a gap with words all around would look like a square to fill.
@@ -73,14 +79,11 @@ pub data Page {
 
 const gutter = 16.0
 pub const title_size = 24.0
-const body_size = 10.0
-const line_height = 12
-const tall_line_height = 14
+const body_size = Print.ordinary.text_size
 const item_gap = 3
 const heading_height = 17
 const section_gap = 10
 const panel_padding = 10.0
-const label_gap = 5.0
 const least_side = 21.0
 const most_side = 36.0
 
@@ -224,39 +227,15 @@ pub fn Page.add_grid(
 // Returns a column width at which this text stays on one line, with a point to spare for rounding.
 pub fn column_width_for(text: Str) -> F64 { typeset.width_of(text, body_size) + 1.0 }
 
-pub fn Item.wrapped(self, size: F64, width: F64, hyphen: Str = "") -> List<Text> {
-  match @lengths {
-    some(lengths) => typeset.wrap_clue(@text, lengths, size, width)
-    none => typeset.wrap(@text, size, width, hyphen)
-  }
-}
-
 // An item's lines, which stay in one column. A section's first item keeps its heading with it.
 data Block { lines: List<Line> = [], height: Size = 0 }
-
-fn Block.add(
-  edit self,
-  text: Str,
-  x: F64,
-  style: Style,
-  anchor: Anchor = :start,
-  is_right_to_left: Bool = false,
-) {
-  y = F64(@height) + body_size
-  @lines.push(Line { text, x, y, size: body_size, style, anchor, is_right_to_left })
-}
 
 fn blocks_of(sections: [Section], column_width: F64) -> List<Block> {
   claim every block in result { are_prose(block.lines) }
 
   var blocks = List<Block>()
   for section in sections {
-    label_width = section.items
-        .map(item => typeset.width_of(item.label, body_size))
-        .max_by(width => width)
-      else 0.0
-    indent = if label_width > 0.0 { label_width + label_gap } else { 0.0 }
-    for at, item in section.items {
+    for at, paragraph in paragraphs.of_section(section, :ordinary, column_width) {
       var block = Block {}
       if at == 0 {
         block.lines.push(Line {
@@ -270,11 +249,9 @@ fn blocks_of(sections: [Section], column_width: F64) -> List<Block> {
         block.height += heading_height
       }
 
-      if not item.label.is_empty() { block.add(item.label, label_width, :label, :end) }
-      is_right_to_left = text_direction.is_right_to_left(item.text)
-      for row in item.wrapped(body_size, column_width - indent) {
-        block.add(row, indent, :body, :start, is_right_to_left)
-        block.height += if typeset.is_tall(item.text) { tall_line_height } else { line_height }
+      for row in paragraph.rows {
+        for line in row { block.lines.push(line.moved(0.0, F64(block.height))) }
+        block.height += paragraph.spacing
       }
 
       block.height += if at == section.items.size - 1 { section_gap } else { item_gap }
@@ -297,11 +274,7 @@ fn Page.columns_of(self, content: Content) -> Block {
   var whole = Block {}, heights = List.filled(max(count, 1), 0)
   for at, column in typeset.balance(blocks.map(block => block.height), heights.size) {
     for line in blocks[at].lines {
-      whole.lines.push(Line {
-        ..line,
-        x: @left() + pitch * F64(column) + line.x,
-        y: F64(heights[column]) + line.y,
-      })
+      whole.lines.push(line.moved(@left() + pitch * F64(column), F64(heights[column])))
     }
 
     heights[column] += blocks[at].height
@@ -340,7 +313,7 @@ fn arranged_at(content: Content, paper: Paper, zoom: F64) -> Page? {
   for line in columns.lines {
     invariant page.draws(content.tiles)
 
-    page.lines.push(Line { ..line, y: columns_top + line.y })
+    page.lines.push(line.moved(0.0, columns_top))
   }
 
   page

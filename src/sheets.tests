@@ -2,6 +2,7 @@ import unicode
 import ./answers
 import ./bounds
 import ./large_print
+import ./paragraphs
 import ./samples { drawn, listed }
 
 fn sample() -> Puzzle {
@@ -15,7 +16,7 @@ fn sample() -> Puzzle {
 fn listing(content: Content) -> List<Text> {
   content.sections.flat_map(section => {
     section.items.map(
-      item => "{section.heading}|{item.label}|{item.wrapped(10.0, 160.0).join("/")}"
+      item => "{section.heading}|{item.label}|{paragraphs.wrapped(item, 10.0, 160.0).join("/")}"
     )
   })
 }
