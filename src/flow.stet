@@ -1,5 +1,6 @@
 // Runs clues or answers down columns of large print, from page to page. Lengths are in points.
-import ./page { ItemKind, Line, Print, Section }
+import ./content { ItemKind, Section }
+import ./page { Line, Print }
 import ./paragraphs { Paragraph }
 
 // The part of each page that's left for the columns.

@@ -1,4 +1,4 @@
-import ./page { Item }
+import ./content { Item }
 
 // Below its heading, a column has room for ten lines of one item, or eight items of one line.
 const area = Area { left: 30.0, top: 100.0, width: 552.0, height: 235.0 }

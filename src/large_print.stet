@@ -1,6 +1,7 @@
 // Arranges a sheet in large print, on as many pages as it takes. Lengths are in points.
+import ./content { Content, Tile }
 import ./flow { Area }
-import ./page { Content, Page, Panel, Paper, Print, Tile, may_have_accents, title_size }
+import ./page { Page, Panel, Paper, Print, may_have_accents, title_size }
 import ./parts { Part }
 import ./typeset
 

@@ -1,6 +1,7 @@
 import ./bounds
+import ./content { Item, ItemKind, Section }
 import ./fill_in { FillIn }
-import ./page { Item, ItemKind, Section, Style }
+import ./page { Style }
 import ./samples { party, sheet_with }
 import ./search
 import ./sheets

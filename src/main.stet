@@ -4,9 +4,11 @@ import file_details
 import io
 import system
 import ./answers { Answer, Clues }
+import ./content { Content }
 import ./fill_in { FillIn }
 import ./large_print
-import ./page { Content, Paper }
+import ./ordinary_print
+import ./page { Paper }
 import ./parts
 import ./puzzle { Entry, Puzzle }
 import ./search
@@ -152,8 +154,8 @@ fn save_ordinary(sheet: Content, key: Content, paper: Paper, folder: Path) -> Te
   claim before save(_, files) { last sheet_files.ordinary returned made and made == files }
   claim if succeeds { save returned _ }
 
-  puzzle_page = page.arrange(sheet, paper)
-  files = sheet_files.ordinary(puzzle_page, page.arrange(key, paper))
+  puzzle_page = ordinary_print.arrange(sheet, paper)
+  files = sheet_files.ordinary(puzzle_page, ordinary_print.arrange(key, paper))
   save(folder, files)
   var message = "Saved puzzle.svg and key.svg."
   if puzzle_page.zoom > most_legible_zoom {

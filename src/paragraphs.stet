@@ -1,6 +1,7 @@
 // Sets a section's clues or answers as lines of text, for both sizes of print. Lengths are in
 // points.
-import ./page { Item, Line, Print, Section }
+import ./content { Item, Section }
+import ./page { Line, Print }
 import ./text_direction
 import ./typeset
 

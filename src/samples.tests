@@ -1,7 +1,7 @@
 // Helpers for the other modules' tests.
 import ./answers { Answer }
+import ./content { Content, Section, Tile }
 import ./grid { Frame, Grid, Square }
-import ./page { Content, Section, Tile }
 
 // Returns the grid that has these rows, where a dot is an empty square.
 pub fn drawn(rows: [Str]) -> Grid {

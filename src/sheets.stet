@@ -1,7 +1,8 @@
 // Chooses what goes on the sheets that are printed: a puzzle, and its key.
+import ./content { Content, Item, Section, Tile }
 import ./fill_in { FillIn }
 import ./grid { Direction, Grid, Square }
-import ./page { Content, Item, Section, Tile }
+import ./ordinary_print
 import ./puzzle { Entry, Puzzle }
 
 const clue_column_width = 160.0
@@ -199,7 +200,7 @@ pub fn fill_in(made: FillIn, title: Str) -> Content {
   // A word that was split over two lines would look like two words.
   var column_width = word_column_width
   for entry in made.puzzle.entries {
-    column_width = max(column_width, page.column_width_for(entry.answer.spelling()))
+    column_width = max(column_width, ordinary_print.column_width_for(entry.answer.spelling()))
   }
 
   Content {

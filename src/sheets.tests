@@ -2,6 +2,7 @@ import unicode
 import ./answers
 import ./bounds
 import ./large_print
+import ./page
 import ./paragraphs
 import ./samples { drawn, listed }
 
@@ -66,7 +67,8 @@ test "a given answer is written in and tinted, and stays in the list" {
 test "a fill-in's longest word stays on one line" {
   word = "W".repeat(each(5, 12, 30, 80))
   made = FillIn.of(Puzzle.of(drawn([word]), listed(word)))
-  expect page.arrange(fill_in(made, "Title"), :letter).lines.any(line => line.text == word)
+  expect ordinary_print.arrange(fill_in(made, "Title"), :letter).lines
+    .any(line => line.text == word)
 }
 
 type WordSize = Int where 2 <= it <= 24
@@ -86,7 +88,7 @@ test "a clue ends with its lengths, and no line breaks inside one or beside a br
   supplied = answers.parse("{typed}: {words.join(" ")}", :required)
   content = crossword(Puzzle.of(drawn([supplied[0].spelling()]), supplied), "Title")
   pages = match print {
-    :ordinary => [page.arrange(content, paper)]
+    :ordinary => [ordinary_print.arrange(content, paper)]
     :large => large_print.arrange(content, paper)
   }
 

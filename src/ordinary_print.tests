@@ -1,4 +1,7 @@
 import ./bounds
+import ./content { Item, Tile }
+import ./grid { Frame, Square }
+import ./page { Cell }
 import ./samples { sheet_with }
 
 type Extent = Int where 1 <= it <= 60
@@ -49,7 +52,9 @@ test "a heading stays above its first item" {
 
 type Offset = Int where 0 <= it <= 40
 
-fn Cell.holds(self, line: Line) -> Bool { @x < line.x < @x + @side and @y < line.y < @y + @side }
+fn is_in(cell: Cell, line: Line) -> Bool {
+  cell.x < line.x < cell.x + cell.side and cell.y < line.y < cell.y + cell.side
+}
 
 test "each number and letter is in its own square, and the squares make the grid" (
   paper: Paper,
@@ -79,15 +84,15 @@ test "each number and letter is in its own square, and the squares make the grid
       < 0.001
     expect (cell.y - origin.y - cell.side * F64(tile.square.row - squares[0].row)).abs() < 0.001
     marks = [tile.number.map(number => "{number}"), tile.letter.map(letter => "{letter}")]
-    expect page.lines.filter(line => cell.holds(line)).map(line => line.text)
+    expect page.lines.filter(line => is_in(cell, line)).map(line => line.text)
       == marks.filter_map(mark => mark)
   }
 }
 
 // Returns the text below the grid as a person reads it, down each column in turn. It goes by where
 // the lines are, and not by the order in which they were drawn.
-fn Page.reading_order(self) -> List<Line> {
-  text = @lines.filter(line => line.style is :heading | :label | :body)
+fn reading_order(page: Page) -> List<Line> {
+  text = page.lines.filter(line => line.style is :heading | :label | :body)
   text.sorted_by(line => {
     // No line is indented by 50 points, and no two columns start that close together.
     column = text.filter(other => other.x < line.x - 50.0).size
@@ -115,7 +120,7 @@ test "each item is under its own heading, and starts beside its own label" (
   }
 
   content = Content { ..sheet_with(10, 10, sections), least_column_width: each(88.0, 160.0) }
-  lines = arrange(content, paper).reading_order()
+  lines = reading_order(arrange(content, paper))
   read = lines.map(line => match line.style {
     :heading => "[{line.text}]"
     :label => "<{line.text}>"
