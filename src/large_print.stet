@@ -1,16 +1,17 @@
 // Arranges a sheet in large print, on as many pages as it takes. Lengths are in points.
 import ./content { Content, Tile }
 import ./flow { Area }
-import ./page { Page, Panel, Paper, Print, may_have_accents, title_size }
+import ./page {
+  Page, Panel, Paper, Print, centered_line_height, least_large_side, may_have_accents,
+  most_large_side, title_size,
+}
 import ./parts { Part }
 import ./typeset
 
 const text_size = Print.large.text_size
-const least_side = 23  // A little over 8 mm.
-const most_side = 48
 
 // A square of this size fits on either paper, even below the longest title.
-const grid_room = least_side * parts.most_squares
+const grid_room = least_large_side * parts.most_squares
 const most_title_lines = 3
 const accent_room = 3.0  // Keeps a title's Ẳ out of the margin.
 const gap = 10.0         // Below a page's titles, and above its number.
@@ -31,15 +32,15 @@ pub fn title_fits(title: Str, paper: Paper) -> Bool {
   typeset.wrap(title, title_size, blank(paper).inner_width()).size <= most_title_lines
 }
 
-// Returns the biggest square that every part has room for.
+// Returns the side, in points, of the biggest square that every part has room for.
 fn side_for(pieces: [Part]) -> Int {
   proved require every part in pieces {
-    1 <= part.frame.width() <= 23 and 1 <= part.frame.height() <= 23
+    1 <= part.frame.width() <= parts.most_squares and 1 <= part.frame.height() <= parts.most_squares
   }
 
-  claim least_side <= result <= most_side
+  claim least_large_side <= result <= most_large_side
 
-  var side = most_side
+  var side = most_large_side
   for part in pieces {
     side = min(side, grid_room / max(part.frame.width(), part.frame.height()))
   }
@@ -61,7 +62,7 @@ type Template { sheet: Page, top: F64 }
 
 fn Template.of(content: Content, paper: Paper) -> Template {
   var sheet = blank(paper)
-  title_end = sheet.add_centered(content.title, title_size, :title, sheet.left() + accent_room)
+  title_end = sheet.add_centered(content.title, title_size, :title, sheet.margin() + accent_room)
 
   // A fill-in's instructions would otherwise leave two words on a line by themselves.
   sentences = content.subtitle.replace(". ", ".\n")
@@ -69,7 +70,9 @@ fn Template.of(content: Content, paper: Paper) -> Template {
   Template { sheet, top }
 }
 
-fn Template.footer_top(self) -> F64 { @sheet.height() - @sheet.left() - text_size * 1.3 }
+fn Template.footer_top(self) -> F64 {
+  @sheet.height() - @sheet.margin() - centered_line_height(text_size)
+}
 
 fn Template.grid_pages(self, content: Content) -> List<Page> {
   claim every sheet in result { sheet.is_large() }
@@ -91,7 +94,7 @@ fn Template.text_pages(self, content: Content) -> List<Page> {
 
   top = @top + gap
   area = Area {
-    left: @sheet.left(),
+    left: @sheet.margin(),
     top,
     width: @sheet.inner_width(),
     height: @footer_top() - gap - top,

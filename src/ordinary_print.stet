@@ -63,7 +63,7 @@ fn columns_of(page: Page, content: Content) -> Block {
   var whole = Block {}, heights = List.filled(max(count, 1), 0)
   for at, column in typeset.balance(blocks.map(block => block.height), heights.size) {
     for line in blocks[at].lines {
-      whole.lines.push(line.moved(page.left() + pitch * F64(column), F64(heights[column])))
+      whole.lines.push(line.moved(page.margin() + pitch * F64(column), F64(heights[column])))
     }
 
     heights[column] += blocks[at].height
@@ -78,11 +78,11 @@ fn arranged_at(content: Content, paper: Paper, zoom: F64) -> Page? {
   claim if result is some(page) { page.draws(content.tiles) }
 
   var page = Page { paper, zoom }
-  title_end = page.add_centered(content.title, title_size, :title, page.left())
+  title_end = page.add_centered(content.title, title_size, :title, page.margin())
   panel_top = page.add_centered(content.subtitle, body_size, :subtitle, title_end) + panel_padding
   columns = columns_of(page, content)
   room_height =
-    page.height() - page.left() - F64(columns.height) - gutter - panel_top - 2.0 * panel_padding
+    page.height() - page.margin() - F64(columns.height) - gutter - panel_top - 2.0 * panel_padding
   room_width = page.inner_width() - 2.0 * panel_padding
   rows = F64(content.frame.height())
   side = min(most_side, min(room_height / rows, room_width / F64(content.frame.width())))
@@ -90,7 +90,7 @@ fn arranged_at(content: Content, paper: Paper, zoom: F64) -> Page? {
 
   panel_height = side * rows + 2.0 * panel_padding
   page.panel = Panel {
-    x: page.left(),
+    x: page.margin(),
     y: panel_top,
     width: page.inner_width(),
     height: panel_height,

@@ -54,6 +54,10 @@ pub data Page {
 
 pub const title_size = 24.0
 
+// A large-print square's side is between these. The least is a little over 8 mm.
+pub const least_large_side = 23
+pub const most_large_side = 48
+
 spec fn texts_in(style: Style, lines: [Line]) -> [Text] {
   lines.filter(line => line.style == style).map(line => line.text)
 }
@@ -89,8 +93,10 @@ pub spec fn Page.is_large(self) -> Bool {
 
 pub fn Page.width(self) -> F64 { @paper.width * @zoom }
 pub fn Page.height(self) -> F64 { @paper.height * @zoom }
-pub fn Page.left(self) -> F64 { @print.margin * @zoom }
-pub fn Page.inner_width(self) -> F64 { @width() - 2.0 * @left() }
+pub fn Page.margin(self) -> F64 { @print.margin * @zoom }
+pub fn Page.inner_width(self) -> F64 { @width() - 2.0 * @margin() }
+
+pub fn centered_line_height(size: F64) -> F64 { size * 1.3 }
 
 // Adds centered lines below `top`, and returns where they end.
 pub fn Page.add_centered(edit self, text: Str, size: F64, style: Style, top: F64) -> F64 {
@@ -113,7 +119,7 @@ pub fn Page.add_centered(edit self, text: Str, size: F64, style: Style, top: F64
       is_right_to_left: text_direction.is_right_to_left(text),
     })
 
-    bottom += size * 1.3
+    bottom += centered_line_height(size)
   }
 
   bottom
@@ -156,7 +162,9 @@ pub fn Page.add_grid(
   has_accents: Bool,
 ) {
   claim if (old self).draws([]) { @draws(tiles) }
-  claim if (old self).is_large() and @print is :large and 23.0 <= side <= 48.0 { @is_large() }
+  claim if (old self).is_large() and @print is :large {
+    if F64(least_large_side) <= side <= F64(most_large_side) { @is_large() }
+  }
 
   numbers = number_marking(@print)
   letters = letter_marking(@print, has_accents)
