@@ -2,12 +2,7 @@
 import ./grid { Frame, Square }
 
 // What's shown in one square of the grid.
-pub data Tile {
-  square: Square,
-  number: Int? = none,
-  letter: Char? = none,
-  is_starter: Bool = false,  // It's tinted, as a given answer's squares are too.
-}
+pub data Tile { square: Square, number: Int? = none, letter: Char? = none, is_tinted: Bool = false }
 
 // A clue ends with its answer's lengths, such as "(4, 5)".
 pub data Item { label: Text = "", text: Text, lengths: Text? = none }

@@ -3,13 +3,13 @@ import ./grid { Square }
 import ./puzzle { Entry, Puzzle }
 import ./solver { Board, Candidates, Crossing, Verdict, is_key }
 
-// Letters that are written in for the solver. The search treats a given answer's like any others.
-pub type Starters = Map<Square, Char>
+// The letters that are printed in a fill-in's squares: any given answer's, and the starters.
+pub type ShownLetters = Map<Square, Char>
 
 pub type FillIn {
   pub readonly puzzle: Puzzle,
   pub readonly given: Entry?,
-  pub readonly shown: Starters,        // The given answer's letters, and the starters.
+  pub readonly shown: ShownLetters,
   pub readonly may_have_spares: Bool,  // Some starter was kept only because a search gave up.
 }
   // What's shown is the key's letters, and no other placing of the words agrees with them.
@@ -23,24 +23,30 @@ pub type FillIn {
 
   // If any starter were left off, there'd be a second solution.
   claim @may_have_spares or every square, _ in @shown {
-    (@given is some(entry) and entry.squares.has(square))
-      or is_needed(square, @puzzle.entries, @shown)
+    is_given(square, @given) or is_needed(square, @puzzle.entries, @shown)
   }
 
-fn is_given(square: Square, given: Entry?) -> Bool {
+spec fn is_given(square: Square, given: Entry?) -> Bool {
   given is some(entry) and entry.squares.has(square)
 }
 
-pub fn FillIn.starters(self) -> List<Square> {
-  @shown.keys().filter(square => not is_given(square, @given))
+fn starters_among(shown: ShownLetters, given: Entry?) -> List<Square> {
+  claim every square: Square {
+    result.has(square) == (shown.has(square) and not is_given(square, given))
+  }
+
+  entry = given else return shown.keys()
+  shown.keys().filter(square => not entry.squares.has(square))
 }
+
+pub fn FillIn.starters(self) -> List<Square> { starters_among(@shown, @given) }
 
 // Reports whether it solves the fill-in to write the answer of entry `fill[slot]` in the squares of
 // entry `slot`. No answer may be used twice, and no square may get two different letters.
-spec fn is_solution(entries: [Entry], starters: Starters, fill: [Size]) -> Bool {
+spec fn is_solution(entries: [Entry], shown: ShownLetters, fill: [Size]) -> Bool {
   fill.size == entries.size
     and (every slot, word in fill {
-      word < entries.size and fits(entries[word].answer.letters, entries[slot].squares, starters)
+      word < entries.size and fits(entries[word].answer.letters, entries[slot].squares, shown)
     })
     and (every slot, word in fill {
       every other, other_word in fill { slot == other or word != other_word }
@@ -58,39 +64,38 @@ spec fn is_solution(entries: [Entry], starters: Starters, fill: [Size]) -> Bool 
     })
 }
 
-spec fn fits(letters: [Char], squares: [Square], starters: Starters) -> Bool {
-  letters.size == squares.size and every at, square in squares {
-    not starters.has(square) or starters.get(square) == letters[at]
-  }
+spec fn fits(letters: [Char], squares: [Square], shown: ShownLetters) -> Bool {
+  letters.size == squares.size
+    and every at, square in squares { not shown.has(square) or shown.get(square) == letters[at] }
 }
 
-spec fn has_no_rival(entries: [Entry], starters: Starters) -> Bool {
+spec fn has_no_rival(entries: [Entry], shown: ShownLetters) -> Bool {
   every fill: List<Size> {
-    if is_solution(entries, starters, fill) { is_key(fill) }
+    if is_solution(entries, shown, fill) { is_key(fill) }
   }
 }
 
-spec fn is_needed(square: Square, entries: [Entry], starters: Starters) -> Bool {
-  every fewer: Starters {
-    if is_part_of(fewer, starters) and not fewer.has(square) { not has_no_rival(entries, fewer) }
+spec fn is_needed(square: Square, entries: [Entry], shown: ShownLetters) -> Bool {
+  every fewer: ShownLetters {
+    if is_part_of(fewer, shown) and not fewer.has(square) { not has_no_rival(entries, fewer) }
   }
 }
 
-spec fn is_part_of(part: Starters, whole: Starters) -> Bool {
+spec fn is_part_of(part: ShownLetters, whole: ShownLetters) -> Bool {
   every square, letter in part { whole.get(square) == letter }
 }
 
-// A rival that agrees with all the other starters also agrees with any part of them.
+// A rival that agrees with all the other letters also agrees with any part of them.
 proof fn a_rival_shows_the_need(
   square: Square,
   entries: [Entry],
-  starters: Starters,
-  others: Starters,
+  shown: ShownLetters,
+  others: ShownLetters,
   rival: List<Size>,
 ) {
-  require every each, letter in starters { each == square or others.get(each) == letter }
+  require every each, letter in shown { each == square or others.get(each) == letter }
   require is_solution(entries, others, rival) and not is_key(rival)
-  claim is_needed(square, entries, starters)
+  claim is_needed(square, entries, shown)
 }
 
 pub proof fn the_key_is_a_solution(fill_in: FillIn, key: [Size]) {
@@ -177,21 +182,21 @@ fn board_of(entries: [Entry]) -> Board {
   Board { words: entries.map(entry => entry.answer.letters), crossings }
 }
 
-// Returns the words that are the right length for a slot, and agree with its starters.
-fn candidates_for(slot: Size, entries: [Entry], starters: Starters) -> List<Size> {
+// Returns the words that are the right length for a slot, and agree with the letters shown in it.
+fn candidates_for(slot: Size, entries: [Entry], shown: ShownLetters) -> List<Size> {
   claim every word, entry in entries {
-    if fits(entry.answer.letters, entries[slot].squares, starters) { result.has(word) }
+    if fits(entry.answer.letters, entries[slot].squares, shown) { result.has(word) }
   }
 
   claim every word in result {
-    word < entries.size and fits(entries[word].answer.letters, entries[slot].squares, starters)
+    word < entries.size and fits(entries[word].answer.letters, entries[slot].squares, shown)
   }
 
-  shown = entries[slot].squares.map(square => starters.get(square).map(letter => letter))
+  pattern = entries[slot].squares.map(square => shown.get(square).map(letter => letter))
   var words = List<Size>()
   for word, entry in entries {
     // With the key's word first, a rival that's much like the key is found early.
-    if agrees(entry.answer.letters, shown) {
+    if agrees(entry.answer.letters, pattern) {
       words.insert(if word == slot { 0 } else { words.size }, word)
     }
   }
@@ -199,32 +204,32 @@ fn candidates_for(slot: Size, entries: [Entry], starters: Starters) -> List<Size
   words
 }
 
-fn agrees(letters: [Char], shown: [Char?]) -> Bool {
-  if letters.size != shown.size { return false }
+fn agrees(letters: [Char], pattern: [Char?]) -> Bool {
+  if letters.size != pattern.size { return false }
   for at, letter in letters {
-    if shown[at] is some(starter) and starter != letter { return false }
+    if pattern[at] is some(wanted) and wanted != letter { return false }
   }
 
   true
 }
 
-fn candidates_of(entries: [Entry], starters: Starters) -> Candidates {
-  List.filled_by(entries.size, slot => candidates_for(slot, entries, starters))
+fn candidates_of(entries: [Entry], shown: ShownLetters) -> Candidates {
+  List.filled_by(entries.size, slot => candidates_for(slot, entries, shown))
 }
 
-fn judge(board: Board, entries: [Entry], starters: Starters, effort: Int) -> Verdict {
+fn judge(board: Board, entries: [Entry], shown: ShownLetters, effort: Int) -> Verdict {
   proved require is_board_of(board, entries)
-  claim if result is :only_the_key { has_no_rival(entries, starters) }
-  claim if result is :rival(fill) { is_solution(entries, starters, fill) and not is_key(fill) }
+  claim if result is :only_the_key { has_no_rival(entries, shown) }
+  claim if result is :rival(fill) { is_solution(entries, shown, fill) and not is_key(fill) }
 
-  board.solve(candidates_of(entries, starters), effort)
+  board.solve(candidates_of(entries, shown), effort)
 }
 
 // Returns the square whose letter would rule out the most candidates. If there's a rival, it's a
 // square that the rival gets wrong.
-fn most_telling(board: Board, entries: [Entry], starters: Starters, verdict: Verdict) -> Square {
+fn most_telling(board: Board, entries: [Entry], shown: ShownLetters, verdict: Verdict) -> Square {
   var ruled_out = Map<Square, Int>()
-  for slot, words in board.narrowed(candidates_of(entries, starters)) {
+  for slot, words in board.narrowed(candidates_of(entries, shown)) {
     for at, letter in board.words[slot] {
       if verdict is :rival(fill) and board.words[fill[slot]][at] == letter { continue }
       count = words.count(word => board.words[word][at] != letter)
@@ -255,7 +260,7 @@ pub fn FillIn.of(
 
   entries = puzzle.entries
   board = board_of(entries)
-  var shown = Starters()
+  var shown = ShownLetters()
   if given is some(entry) {
     for square in entry.squares { shown[square] = puzzle.grid.letters[square] }
   }
@@ -268,12 +273,12 @@ pub fn FillIn.of(
   }
 
   var may_have_spares = false
-  revealed = shown.keys().filter(square => not is_given(square, given))
-  for at, square in revealed {
+  starters = starters_among(shown, given)
+  for at, square in starters {
     // A starter is only taken back once the rest are known to be enough.
     invariant has_no_rival(entries, shown)
     invariant may_have_spares or every kept, _ in shown {
-      is_given(kept, given) or revealed[at..].has(kept) or is_needed(kept, entries, shown)
+      is_given(kept, given) or starters[at..].has(kept) or is_needed(kept, entries, shown)
     }
 
     invariant if may_have_spares { judge returned :undecided }

@@ -20,9 +20,9 @@ fn count_solutions(slots: [List<Square>], words: [List<Char>], written: Map<Squa
   count
 }
 
-fn solutions(puzzle: Puzzle, starters: Starters) -> Int {
+fn solutions(puzzle: Puzzle, shown: ShownLetters) -> Int {
   slots = puzzle.entries.map(entry => entry.squares)
-  count_solutions(slots, puzzle.entries.map(entry => entry.answer.letters), starters)
+  count_solutions(slots, puzzle.entries.map(entry => entry.answer.letters), shown)
 }
 
 fn expect_just_enough(fill_in: FillIn) {

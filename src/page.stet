@@ -37,7 +37,7 @@ pub fn Line.moved(self, right: F64, down: F64) -> Line {
   Line { ..self, x: right + @x, y: down + @y }
 }
 
-pub data Cell { x: F64, y: F64, side: F64, is_starter: Bool }
+pub data Cell { x: F64, y: F64, side: F64, is_tinted: Bool }
 
 // A tint behind the grid. Without it, a gap with words all around would look like a square to fill.
 pub data Panel { x: F64, y: F64, width: F64, height: F64, corner_radius: Int = 8 }
@@ -65,7 +65,7 @@ spec fn texts_in(style: Style, lines: [Line]) -> [Text] {
 // Reports whether the page has a cell for each tile, and just the tiles' numbers and letters, in
 // order. It doesn't say where they are.
 pub spec fn Page.draws(self, tiles: [Tile]) -> Bool {
-  @cells.map(cell => cell.is_starter) == tiles.map(tile => tile.is_starter)
+  @cells.map(cell => cell.is_tinted) == tiles.map(tile => tile.is_tinted)
     and texts_in(:number, @lines)
       == tiles.filter(tile => tile.number is not none).map(tile => "{tile.number else 0}")
     and texts_in(:letter, @lines).map(text => text.chars.remaining())
@@ -174,7 +174,7 @@ pub fn Page.add_grid(
 
     x = left + side * F64(tile.square.column - frame.top_left.column)
     y = top + side * F64(tile.square.row - frame.top_left.row)
-    @cells.push(Cell { x, y, side, is_starter: tile.is_starter })
+    @cells.push(Cell { x, y, side, is_tinted: tile.is_tinted })
     if tile.number is some(number) {
       @lines.push(Line {
         text: "{number}",

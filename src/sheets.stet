@@ -101,7 +101,7 @@ pub spec fn is_fill_in_of(content: Content, made: FillIn) -> Bool {
     and (every tile in content.tiles {
       tile.number is none
         and tile.letter == made.shown.get(tile.square)
-        and tile.is_starter == (tile.letter is not none)
+        and tile.is_tinted == (tile.letter is not none)
     })
     and lists_by_length(content.sections, made.puzzle.entries)
 }
@@ -110,7 +110,7 @@ pub spec fn is_fill_in_of(content: Content, made: FillIn) -> Bool {
 pub spec fn gives_away(content: Content, entry: Entry) -> Bool {
   every at, square in entry.squares {
     any tile in content.tiles {
-      tile.square == square and tile.letter == entry.answer.letters.get(at) and tile.is_starter
+      tile.square == square and tile.letter == entry.answer.letters.get(at) and tile.is_tinted
     }
   }
 }
@@ -208,7 +208,7 @@ pub fn fill_in(made: FillIn, title: Str) -> Content {
     subtitle: "Fit each word into the grid once, across or down. There's only one way to do it.",
     frame: made.puzzle.grid.frame(),
     tiles: made.puzzle.grid.letters.keys().sorted().map(square => {
-      Tile { square, letter: made.shown.get(square), is_starter: made.shown.has(square) }
+      Tile { square, letter: made.shown.get(square), is_tinted: made.shown.has(square) }
     }),
     sections: words_by_length(made.puzzle.entries),
     item_kind: :answer,

@@ -48,7 +48,7 @@ test "a fill-in lists the placed words by length, and shows only its starters" {
 
   made = FillIn.of(Puzzle.of(drawn(["CAT", "O..", "W.."]), listed("cat cow")))
   shown = fill_in(made, "Title").tiles.filter(tile => tile.letter is not none)
-  expect shown.size == 1 and shown[0].is_starter
+  expect shown.size == 1 and shown[0].is_tinted
   expect shown[0].letter == made.shown.get(shown[0].square)
 }
 
@@ -56,9 +56,9 @@ test "a given answer is written in and tinted, and stays in the list" {
   puzzle = sample()
   content = fill_in(FillIn.of(puzzle, puzzle.entries[2]), "Title")
   expect content.tiles.filter(tile => tile != Tile { square: tile.square }) == [
-    Tile { square: Square { row: 0, column: 5 }, letter: 'P', is_starter: true },
-    Tile { square: Square { row: 1, column: 5 }, letter: 'E', is_starter: true },
-    Tile { square: Square { row: 2, column: 5 }, letter: 'N', is_starter: true },
+    Tile { square: Square { row: 0, column: 5 }, letter: 'P', is_tinted: true },
+    Tile { square: Square { row: 1, column: 5 }, letter: 'E', is_tinted: true },
+    Tile { square: Square { row: 2, column: 5 }, letter: 'N', is_tinted: true },
   ]
 
   expect listing(content) == ["3 letters||CAR", "3 letters||PEN", "6 letters||CATNAP"]

@@ -37,7 +37,7 @@ fn panel_element(panel: Panel) -> Html {
 }
 
 fn cell_element(cell: Cell) -> Html {
-  fill = if cell.is_starter { highlight } else { "white" }
+  fill = if cell.is_tinted { highlight } else { "white" }
   """
     <rect x="{points(cell.x)}" y="{points(cell.y)}" width="{points(cell.side)}" height="{points(cell.side)}" fill="{fill}"/>
 
