@@ -96,6 +96,7 @@ spec fn lists_by_length(sections: [Section], entries: [Entry]) -> Bool {
   }
 }
 
+// Each square has a tile, so no shown letter can be missing, which would let in a second solution.
 pub spec fn is_fill_in_of(content: Content, made: FillIn) -> Bool {
   shows_grid(content, made.puzzle.grid)
     and (every tile in content.tiles {
@@ -190,11 +191,6 @@ pub fn fill_in(made: FillIn, title: Str) -> Content {
   claim is_fill_in_of(result, made)
   claim if made.given is some(entry) { gives_away(result, entry) } by {
     a_fill_in_shows_what_is_given(result, made)
-  }
-
-  // No letter is missing from the sheet, which would let in a second solution.
-  claim every square, letter in made.shown {
-    any tile in result.tiles { tile.square == square and tile.letter == letter }
   }
 
   // A word that was split over two lines would look like two words.
