@@ -1,11 +1,11 @@
 // The room that things take on a page, for the tests of both sizes of print.
+import ./measure
 import ./page { Cell, Line }
-import ./typeset
 
 pub data Bounds { left: F64, top: F64, right: F64, bottom: F64 }
 
 pub fn of_line(line: Line) -> Bounds {
-  width = line.narrowed_to else typeset.width_of(line.text, line.size)
+  width = line.narrowed_to else measure.width_of(line.text, line.size)
   left = match line.anchor {
     :start => line.x
     :middle => line.x - width / 2.0

@@ -1,8 +1,8 @@
 // Arranges a title, a grid and columns of text on one sheet of paper. Lengths are in points.
 import ./content { Content, Section }
+import ./measure
 import ./page { Line, Page, Panel, Paper, Print, are_prose, may_have_accents, title_size }
 import ./paragraphs
-import ./typeset
 
 const gutter = 16.0
 const body_size = Print.ordinary.text_size
@@ -14,7 +14,7 @@ const least_side = 21.0
 const most_side = 36.0
 
 // Returns a column width at which this text stays on one line, with a point to spare for rounding.
-pub fn column_width_for(text: Str) -> F64 { typeset.width_of(text, body_size) + 1.0 }
+pub fn column_width_for(text: Str) -> F64 { measure.width_of(text, body_size) + 1.0 }
 
 // An item's lines, which stay in one column. A section's first item keeps its heading with it.
 data Block { lines: List<Line> = [], height: Size = 0 }
@@ -51,6 +51,39 @@ fn blocks_of(sections: [Section], column_width: F64) -> List<Block> {
   blocks
 }
 
+// Returns a column for each block, in order, starting a new one where `limit` would be passed.
+fn deal(heights: [Size], limit: Int) -> List<Size> {
+  var columns = List<Size>(), column = 0, used = 0
+  for height in heights {
+    if used > 0 and used + height > limit {
+      column += 1
+      used = 0
+    }
+
+    used += height
+    columns.push(column)
+  }
+
+  columns
+}
+
+// Returns a column for each block, in order, so that the longest column is as short as it can be.
+fn balance(heights: [Size], column_count: Int) -> List<Size> {
+  require column_count >= 1
+
+  var low = heights.max() else 0, high = heights.sum()
+  while low < high {
+    limit = low + (high - low) / 2
+    if deal(heights, limit).all(column => column < column_count) {
+      high = limit
+    } else {
+      low = limit + 1
+    }
+  }
+
+  deal(heights, high)
+}
+
 // Returns the sections in columns of about the same length, with their tops at 0.
 fn columns_of(page: Page, content: Content) -> Block {
   claim are_prose(result.lines)
@@ -61,7 +94,7 @@ fn columns_of(page: Page, content: Content) -> Block {
   pitch = room / F64(max(count, 1))
   blocks = blocks_of(content.sections, pitch - gutter)
   var whole = Block {}, heights = List.filled(max(count, 1), 0)
-  for at, column in typeset.balance(blocks.map(block => block.height), heights.size) {
+  for at, column in balance(blocks.map(block => block.height), heights.size) {
     for line in blocks[at].lines {
       whole.lines.push(line.moved(page.margin() + pitch * F64(column), F64(heights[column])))
     }

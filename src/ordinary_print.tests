@@ -132,3 +132,13 @@ test "each item is under its own heading, and starts beside its own label" (
     if line.style is :label { expect lines[at + 1].y == line.y }
   }
 }
+
+test "two columns are split at the best place" (blocks: List<u8>) {
+  heights: List<Size> = blocks.map(height => Size(height))
+  columns = balance(heights, 2)
+  expect columns.size == heights.size and columns.is_sorted() and columns.all(column => column < 2)
+  longest = List.filled_by(heights.size + 1, at => max(heights[..at].sum(), heights[at..].sum()))
+  expect longest[columns.count(column => column == 0)] == longest.min()
+}
+
+expect balance([3, 1, 1, 1, 2, 1], 3) == [0, 1, 1, 1, 2, 2]

@@ -2,6 +2,7 @@
 // Lengths are in points.
 import ./content { Tile }
 import ./grid { Frame }
+import ./measure
 import ./text_direction
 import ./typeset
 
@@ -137,7 +138,7 @@ table number_marking(print: Print) -> Marking {
 fn narrowed_width(number: Int, side: F64, print: Print) -> F64? {
   room = side * 0.9
   is_too_wide =
-    print is :large and typeset.width_of("{number}", side * number_marking(print).size) > room
+    print is :large and measure.width_of("{number}", side * number_marking(print).size) > room
   if is_too_wide { room } else { none }
 }
 

@@ -1,6 +1,7 @@
 // Sets a section's clues or answers as lines of text, for both sizes of print. Lengths are in
 // points.
 import ./content { Item, Section }
+import ./measure
 import ./page { Line, Print }
 import ./text_direction
 import ./typeset
@@ -25,7 +26,7 @@ table label_gap(print: Print) -> F64 {
 data Indent { label_end: F64, text_start: F64 }
 
 fn indent_of(section: Section, print: Print) -> Indent {
-  widths = section.items.map(item => typeset.width_of(item.label, print.text_size))
+  widths = section.items.map(item => measure.width_of(item.label, print.text_size))
   widest = widths.max_by(width => width) else 0.0
   gap = if widest > 0.0 { label_gap(print) } else { 0.0 }
   Indent { label_end: widest, text_start: widest + gap }
@@ -57,7 +58,7 @@ fn Paragraph.of(item: Item, print: Print, indent: Indent, width: F64, hyphen: St
     rows.push(if rows.is_empty() and not item.label.is_empty() { [label, body] } else { [body] })
   }
 
-  Paragraph { rows, spacing: line_spacing(print, typeset.is_tall(item.text)) }
+  Paragraph { rows, spacing: line_spacing(print, measure.is_tall(item.text)) }
 }
 
 // Returns a paragraph for each item, in a column of this width. A word that has to be broken gets
@@ -72,5 +73,5 @@ pub fn of_section(section: Section, print: Print, width: F64, hyphen: Str = "") 
 // Reports whether each item's text fits on one line, in a column of this width.
 pub fn fit_unbroken(section: Section, print: Print, width: F64) -> Bool {
   room = width - indent_of(section, print).text_start
-  section.items.all(item => typeset.width_of(item.text, print.text_size) <= room)
+  section.items.all(item => measure.width_of(item.text, print.text_size) <= room)
 }

@@ -9,7 +9,7 @@ test "labels end together, each beside its item's first line, and all the text s
   rows = narrow(items, print).flat_map(paragraph => paragraph.rows)
   expect rows.map(row => row.map(line => line.text).join("|")) == ["1|WWWWWW", "WWWWWW", "100|Tea"]
 
-  label_end = typeset.width_of("100", print.text_size)
+  label_end = measure.width_of("100", print.text_size)
   for line in rows.flat_map(row => row) {
     expect line.x == if line.style is :label { label_end } else { label_end + label_gap(print) }
   }

@@ -1,7 +1,7 @@
 // Writes a page as SVG, or several as one web page.
 import markup
+import ./measure
 import ./page { Anchor, Cell, Line, Page, Panel, Paper, Style }
-import ./typeset
 
 const ink = "#1c2430"
 const tint = "#dde8f0"
@@ -68,7 +68,7 @@ fn image(page: Page) -> Html {
   cells = page.cells.map(cell_element)
   lines = page.lines.map(line_element)
   """
-    <svg xmlns="http://www.w3.org/2000/svg" width="{points(page.paper.width)}pt" height="{points(page.paper.height)}pt" viewBox="0 0 {width} {height}" font-family="{typeset.font_family}">
+    <svg xmlns="http://www.w3.org/2000/svg" width="{points(page.paper.width)}pt" height="{points(page.paper.height)}pt" viewBox="0 0 {width} {height}" font-family="{measure.font_family}">
     {print_rule(page.paper)}
     <rect width="{width}" height="{height}" fill="white"/>
     {panel}

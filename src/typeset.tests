@@ -1,34 +1,3 @@
-test "text is measured by its letters" {
-  expect width_of("Wi", 1000.0) == 1166.0
-  expect width_of("\u{e9}", 10.0) == width_of("e\u{301}", 10.0)
-}
-
-// These are the widths that Chromium gave them, and each was once measured as narrower.
-test "no character is measured as narrower than it's drawn" {
-  (text, drawn) = each(
-    ("œ", 944.0),
-    ("ť", 375.0),
-    ("Ở", 913.0),
-    ("ش", 1221.0),
-    ("\u{1}", 1025.0),
-    ("⟶", 1434.0),
-    ("☎\u{fe0f}", 1248.0),
-    ("1\u{fe0f}\u{20e3}", 1248.0),
-  )
-  expect width_of(text, 1000.0) >= drawn
-}
-
-test "an Arabic letter's width depends on which of its neighbors it's joined to" {
-  (text, drawn) = each(
-    ("ب", 941.0),
-    ("ببب", 278.0 + 302.0 + 982.0),
-    ("باب", 278.0 + 305.0 + 941.0),
-    ("بَبُ", 278.0 + 982.0),
-    ("بب\u{200c}ب", 278.0 + 982.0 + 941.0),
-  )
-  expect drawn <= width_of(text, 1000.0) <= drawn * 1.03
-}
-
 test "a line breaks at a space if it can, and inside a word if it must" {
   expect wrap("one two three", 10.0, 40.0) == ["one two", "three"]
   expect wrap("WWWWWW", 10.0, 40.0) == ["WWWW", "WW"]
@@ -81,13 +50,3 @@ test "wrapping loses nothing, and no line is too wide" (pieces: List<Piece>) {
   expect lines.join("").replace(" ", "") == text.replace(" ", "")
   expect lines.all(line => width_of(line, 10.0) <= 60.0)
 }
-
-test "two columns are split at the best place" (blocks: List<u8>) {
-  heights: List<Size> = blocks.map(height => Size(height))
-  columns = balance(heights, 2)
-  expect columns.size == heights.size and columns.is_sorted() and columns.all(column => column < 2)
-  longest = List.filled_by(heights.size + 1, at => max(heights[..at].sum(), heights[at..].sum()))
-  expect longest[columns.count(column => column == 0)] == longest.min()
-}
-
-expect balance([3, 1, 1, 1, 2, 1], 3) == [0, 1, 1, 1, 2, 2]
