@@ -1,5 +1,6 @@
-// Measures Greek, Cyrillic, Hebrew and Arabic letters, in thousandths of the font's size. The
-// widths are those of Liberation Sans, or of DejaVu Sans where a browser falls back on it.
+// The widths of Greek, Cyrillic, Hebrew and Arabic letters, in thousandths of the font's size.
+// They're those of Liberation Sans, or of DejaVu Sans where a browser falls back on it.
+// measure.stet estimates whatever isn't here.
 import unicode
 
 // This allows for the pairs of letters that a font sets a little apart.
@@ -40,43 +41,64 @@ const hebrew_widths: [Int; 27] = [
   400, 649, 626, 640, 625, 540, 593, 709, 564, 708, 657,
 ]
 
-// A letter's width alone, joined to the letter before, joined to the one after, and joined to both.
-// The list stops where the letter can't be joined that way, and is empty if it isn't measured here.
-type Shapes = List<Int>
+// The width of each shape that a letter can take. An Arabic letter's shape depends on whether it
+// stands alone, or is the last, the first or in the middle of some that are joined.
+type Shapes =
+  | never_joined(alone: Int)
+  | joins_previous(alone: Int, last: Int)
+  | joins_both(alone: Int, last: Int, first: Int, middle: Int)
 
-fn shapes_of(character: Char) -> Shapes {
+fn Shapes.can_join_previous(self) -> Bool { self is not :never_joined(_) }
+fn Shapes.can_join_next(self) -> Bool { self is :joins_both(_, _, _, _) }
+
+table width_in_place(shapes: Shapes, previous_can_join: Bool, next_can_join: Bool) -> Int {
+  :never_joined(alone)         | _     | _     => alone
+  :joins_previous(alone, _)    | false | _     => alone
+  :joins_previous(_, last)     | true  | _     => last
+  :joins_both(alone, _, _, _)  | false | false => alone
+  :joins_both(_, last, _, _)   | true  | false => last
+  :joins_both(_, _, first, _)  | false | true  => first
+  :joins_both(_, _, _, middle) | true  | true  => middle
+}
+
+fn Shapes.without_joining_next(self) -> Shapes {
+  if self is :joins_both(alone, last, _, _) { :joins_previous(alone, last) } else { self }
+}
+
+fn shapes_of(character: Char) -> Shapes? {
   code = Int(character)
   match code {
-    0x386..=0x38a | 0x38c | 0x38e..=0x3a1 | 0x3a3..=0x3ce => [greek_widths[code - 0x386]]
-    0x400..=0x481 | 0x48a..=0x4ff => [cyrillic_widths[code - 0x400]]
-    0x5d0..=0x5ea => [hebrew_widths[code - 0x5d0]]
-    0x5be | 0x5f3 => [416]  // Maqaf and geresh.
-    0x5f4 => [645]  // Gershayim.
-    0x60c | 0x61b => [323]  // The Arabic comma and semicolon.
-    0x61f | 0x660..=0x669 | 0x6f0..=0x6f9 => [537]  // Its question mark and digits.
-    0x621 => [470]  // Hamza.
-    0x622 | 0x623 | 0x625 | 0x627 => [278, 305]  // Alef.
-    0x624 | 0x648 => [483, 517]  // Waw.
-    0x629 | 0x6c0 => [524, 536]  // Teh marbuta.
-    0x62f | 0x630 | 0x688..=0x690 => [445, 525]  // Dal.
-    0x631 | 0x632 | 0x691 | 0x698 => [483, 552]  // Reh.
-    0x626 | 0x649 | 0x64a | 0x6cc => [783, 833, 278, 302]  // Yeh.
-    0x628 | 0x62a | 0x62b | 0x679..=0x680 => [941, 982, 278, 302]  // Beh.
-    0x62c..=0x62e | 0x681..=0x687 => [646, 646, 618, 646]  // Hah.
-    0x633 | 0x634 => [1221, 1275, 838, 892]  // Seen.
-    0x635 | 0x636 => [1209, 1225, 849, 867]  // Sad.
-    0x637 | 0x638 => [925, 949, 796, 820]  // Tah.
-    0x639 | 0x63a => [597, 532, 597, 482]  // Ain.
-    0x640 => [293, 293, 293, 293]  // Tatweel.
-    0x641 | 0x6a1..=0x6a6 => [1037, 1035, 478, 506]  // Feh.
-    0x642 => [776, 834, 478, 506]  // Qaf.
-    0x643 => [824, 843, 476, 552]  // Kaf.
-    0x6a9 | 0x6af => [895, 895, 476, 552]  // Keheh.
-    0x644 => [727, 757, 305, 331]  // Lam.
-    0x645 => [619, 666, 536, 578]  // Meem.
-    0x646 | 0x6ba => [734, 761, 278, 302]  // Noon.
-    0x647 => [524, 536, 527, 461]  // Heh.
-    else => []
+    0x386..=0x38a | 0x38c | 0x38e..=0x3a1 | 0x3a3..=0x3ce =>
+      :never_joined(greek_widths[code - 0x386])
+    0x400..=0x481 | 0x48a..=0x4ff => :never_joined(cyrillic_widths[code - 0x400])
+    0x5d0..=0x5ea => :never_joined(hebrew_widths[code - 0x5d0])
+    0x5be | 0x5f3 => :never_joined(416)  // Maqaf and geresh.
+    0x5f4 => :never_joined(645)  // Gershayim.
+    0x60c | 0x61b => :never_joined(323)  // The Arabic comma and semicolon.
+    0x61f | 0x660..=0x669 | 0x6f0..=0x6f9 => :never_joined(537)  // Its question mark and digits.
+    0x621 => :never_joined(470)  // Hamza.
+    0x622 | 0x623 | 0x625 | 0x627 => :joins_previous(278, 305)  // Alef.
+    0x624 | 0x648 => :joins_previous(483, 517)  // Waw.
+    0x629 | 0x6c0 => :joins_previous(524, 536)  // Teh marbuta.
+    0x62f | 0x630 | 0x688..=0x690 => :joins_previous(445, 525)  // Dal.
+    0x631 | 0x632 | 0x691 | 0x698 => :joins_previous(483, 552)  // Reh.
+    0x626 | 0x649 | 0x64a | 0x6cc => :joins_both(783, 833, 278, 302)  // Yeh.
+    0x628 | 0x62a | 0x62b | 0x679..=0x680 => :joins_both(941, 982, 278, 302)  // Beh.
+    0x62c..=0x62e | 0x681..=0x687 => :joins_both(646, 646, 618, 646)  // Hah.
+    0x633 | 0x634 => :joins_both(1221, 1275, 838, 892)  // Seen.
+    0x635 | 0x636 => :joins_both(1209, 1225, 849, 867)  // Sad.
+    0x637 | 0x638 => :joins_both(925, 949, 796, 820)  // Tah.
+    0x639 | 0x63a => :joins_both(597, 532, 597, 482)  // Ain.
+    0x640 => :joins_both(293, 293, 293, 293)  // Tatweel.
+    0x641 | 0x6a1..=0x6a6 => :joins_both(1037, 1035, 478, 506)  // Feh.
+    0x642 => :joins_both(776, 834, 478, 506)  // Qaf.
+    0x643 => :joins_both(824, 843, 476, 552)  // Kaf.
+    0x6a9 | 0x6af => :joins_both(895, 895, 476, 552)  // Keheh.
+    0x644 => :joins_both(727, 757, 305, 331)  // Lam.
+    0x645 => :joins_both(619, 666, 536, 578)  // Meem.
+    0x646 | 0x6ba => :joins_both(734, 761, 278, 302)  // Noon.
+    0x647 => :joins_both(524, 536, 527, 461)  // Heh.
+    else => none
   }
 }
 
@@ -89,37 +111,28 @@ fn is_vowel_sign(mark: Char) -> Bool {
 }
 
 // Any other mark may bring in another font, so its letter isn't measured here.
-fn shapes_in(grapheme: Str) -> Shapes {
+fn shapes_in(grapheme: Str) -> Shapes? {
   characters = grapheme.char_list()
   match characters {
     [letter] => shapes_of(letter)
-    [letter, mark] if mark == non_joiner => shapes_of(letter).first_items(2)
+    [letter, mark] if mark == non_joiner => shapes_of(letter)?.without_joining_next()
     [letter, mark] if unicode.compose_chars(letter, mark) is some(composed) => shapes_of(composed)
     [letter, ..] if letter >= '\u{5d0}' and characters[1..].all(is_vowel_sign) => shapes_of(letter)
-    else => []
+    else => none
   }
 }
 
-fn are_joined(before: Shapes, after: Shapes) -> Bool { before.size == 4 and after.size >= 2 }
-
+// Reports whether the text may have a letter that's measured here. It's quicker than measuring it.
 pub fn are_in(text: Str) -> Bool { text.chars.any(each => each is '\u{386}'..='\u{6ff}') }
 
-// Returns the text's width, using `estimate` for whatever isn't measured here.
-pub fn width_of(text: Str, estimate: fn(Str) -> Int) -> Int {
-  graphemes = unicode.graphemes(text).list()
-  shapes = graphemes.map(shapes_in)
-  var width = 0
-  for at, own in shapes {
-    if own.is_empty() {
-      width += estimate(graphemes[at])
-      continue
-    }
-
-    var shape = 0
-    if at > 0 and are_joined(shapes[at - 1], own) { shape += 1 }
-    if at + 1 < shapes.size and are_joined(own, shapes[at + 1]) { shape += 2 }
-    width += own[shape] * (100 + spare_percent) / 100
-  }
-
-  width
+// Returns the width of each of a text's graphemes, or none for one that isn't measured here.
+pub fn widths_of(graphemes: [Str]) -> List<Int?> {
+  letters = graphemes.map(shapes_in)
+  List.filled_by(letters.size, at => {
+    shapes = try letters[at]
+    previous_can_join = at > 0 and letters[at - 1] is some(previous) and previous.can_join_next()
+    next_can_join =
+      at + 1 < letters.size and letters[at + 1] is some(next) and next.can_join_previous()
+    width_in_place(shapes, previous_can_join, next_can_join) * (100 + spare_percent) / 100
+  })
 }

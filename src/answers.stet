@@ -123,12 +123,12 @@ fn check_cells(line: Str) {
 }
 
 // Across answers are written from the left, so these would be read backwards.
-fn is_right_to_left(character: Char) -> Bool {
+fn is_hebrew_or_arabic_letter(character: Char) -> Bool {
   unicode.is_letter(character) and unicode.script(character) is :hebrew | :arabic
 }
 
 fn checked_letters(typed: Str) -> Letters {
-  if typed.chars.any(is_right_to_left) { fail Mistake.right_to_left }
+  if typed.chars.any(is_hebrew_or_arabic_letter) { fail Mistake.right_to_left }
   characters = letters_of(typed)
   for character in characters {
     if not unicode.is_letter(character) and not unicode.is_digit(character) {

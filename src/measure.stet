@@ -1,4 +1,5 @@
-// Says how much room text takes. Lengths are in points.
+// Says how much room text takes. A letter gets its width from alphabets.stet if it's there, and is
+// otherwise estimated here. Lengths are in points.
 import unicode
 import ./alphabets
 
@@ -15,9 +16,8 @@ const ascii_widths: [Int; 95] = [
   556, 556, 333, 500, 278, 556, 500, 722, 500, 500, 500, 334, 260, 334, 584,
 ]
 
-// Beyond ASCII and the letters in alphabets.stet, a character gets the width of the widest of its
-// kind, so that a line breaks early and not late. test/ink.py compares these with what a browser
-// draws.
+// Beyond ASCII, a character gets the width of the widest of its kind, so that a line breaks early
+// and not late. test/ink.py compares these with what a browser draws.
 fn character_width(character: Char) -> Int {
   match character {
     ' '..='~' => ascii_widths[Int(character) - Int(' ')]
@@ -27,6 +27,9 @@ fn character_width(character: Char) -> Int {
     // A control character takes no room in a terminal, but on a sheet it's drawn as a symbol.
     '\u{0}'..='\u{1f}' | '\u{7f}'..='\u{9f}' => 1060
     'æ' | 'œ' => 1060
+
+    // Greek and Cyrillic letters only get here with a mark that alphabets.stet doesn't measure, as
+    // Russian's stressed и́ and ancient Greek's ᾶ do, or in the guise of a sign such as the ohm's.
     '\u{a1}'..='ſ' | 'Α'..='ω' | 'А'..='я' => if unicode.is_lower(character) { 850 } else { 1060 }
     '‐'..='…' | '€' | '\u{900}'..='\u{eff}' if unicode.char_width(character) > 0 => 1060
 
@@ -51,13 +54,26 @@ fn rare_width(character: Char) -> Int {
 
 fn estimate(text: Str) -> Int { unicode.nfd(text).char_list().sum(character_width) }
 
-pub fn width_of(text: Str, font_size: F64) -> F64 {
-  width = if alphabets.are_in(text) { alphabets.width_of(text, estimate) } else { estimate(text) }
-  F64(width) * font_size / 1000.0
+fn thousandths_in(text: Str) -> Int {
+  if not alphabets.are_in(text) { return estimate(text) }
+  graphemes = unicode.graphemes(text).list()
+  var width = 0
+  for at, known in alphabets.widths_of(graphemes) { width += (known else estimate(graphemes[at])) }
+  width
 }
 
-// Reports whether the text may have stacked accents, as Vietnamese does, or a script such as Arabic
-// that reaches further above and below the line than English.
-pub fn is_tall(text: Str) -> Bool {
-  text.chars.any(character => character is '\u{1c4}'..='\u{36f}' | '\u{590}'..='\u{1fff}')
+pub fn width_of(text: Str, font_size: F64) -> F64 { F64(thousandths_in(text)) * font_size / 1000.0 }
+
+// These ranges are generous, as it does little harm to set lines too far apart.
+fn may_be_tall(character: Char) -> Bool {
+  match character {
+    '\u{1c4}'..='\u{2ff}' => true    // Rarer Latin letters, such as Pinyin's ǚ, and phonetic signs.
+    '\u{300}'..='\u{36f}' => true    // Accents that are typed by themselves, and can be piled up.
+    '\u{590}'..='\u{1dff}' => true   // Hebrew, Arabic, Hindi, Thai and the scripts among them.
+    '\u{1e00}'..='\u{1fff}' => true  // Letters with two accents, in Vietnamese and ancient Greek.
+    else => false
+  }
 }
+
+// Reports whether the text may reach further above or below the line than English does.
+pub fn is_tall(text: Str) -> Bool { text.chars.any(may_be_tall) }

@@ -28,3 +28,13 @@ test "an Arabic letter's width depends on which of its neighbors it's joined to"
   )
   expect drawn <= width_of(text, 1000.0) <= drawn * 1.03
 }
+
+test "a Russian or Greek letter is only estimated if it has a mark that isn't measured" {
+  expect width_of("и", 1000.0) == 575.0 and width_of("и\u{301}", 1000.0) == 850.0 + 150.0
+  expect width_of("α", 1000.0) == 595.0 and width_of("ᾶ", 1000.0) == 850.0 + 150.0
+}
+
+test "stacked accents and scripts such as Arabic are tall, and French and Russian aren't" {
+  for text in ["nǚ", "x\u{301}", "שלום", "شكرا", "หน้า", "Huế", "ᾶ"] { expect is_tall(text) }
+  for text in ["Tea", "Été", "Щит", "Ωμέγα", "退休"] { expect not is_tall(text) }
+}
