@@ -10,28 +10,39 @@ data Piece { place: Placement, group: Size }
 // Two pieces, by their positions in a list, and where each has the letter that they could share.
 data Crossing { piece: Size, at: Size, other: Size, other_at: Size }
 
-// Two words that run the same way may only touch at their tips, where a third has to cross both.
+// Two words that run the same way may only touch at their tips, where a third has to cross both:
+//
+//   C A T . .
+//   . . O W L
 type Meeting = apart | crossed | tips_touch | clash
 
+// With `are_tips_crossed`, this is the rule of `Layout.crossings_at`, so change them together. That
+// adds one word to a finished layout, and only lets tips touch if the third word is already there.
+// Here it may be joined on later.
 fn meeting(answers: [Answer], first: Placement, second: Placement) -> Meeting {
   if first.direction is :down { return meeting(answers, first.turned(), second.turned()) }
   (letters, others) = (answers[first.word].letters, answers[second.word].letters)
   (start, end) = (first.start, first.square_at(letters.size - 1))
   (other_start, other_end) = (second.start, second.square_at(others.size - 1))
 
-  // How many they share, which is 0 if they're in neighboring ones, and less if they're apart.
-  rows = min(end.row, other_end.row) - max(start.row, other_start.row) + 1
-  columns = min(end.column, other_end.column) - max(start.column, other_start.column) + 1
-  if rows < 0 or columns < 0 or rows + columns == 0 { return :apart }
-  match (second.direction, rows, columns) {
-    (:across, 0, 1) => :tips_touch
-    (:down, 1, 1)
-      if letters[other_start.column - start.column] == others[start.row - other_start.row] =>
-        :crossed
-    else => :clash
+  // Each is 0 if the words are in neighboring rows or columns, and less if there's one between
+  // them.
+  shared_rows = min(end.row, other_end.row) - max(start.row, other_start.row) + 1
+  shared_columns = min(end.column, other_end.column) - max(start.column, other_start.column) + 1
+  meet_at_corner = shared_rows == 0 and shared_columns == 0
+  if shared_rows < 0 or shared_columns < 0 or meet_at_corner { return :apart }
+
+  if second.direction == first.direction {
+    return if shared_rows == 0 and shared_columns == 1 { :tips_touch } else { :clash }
   }
+
+  share_letter = shared_rows == 1
+    and shared_columns == 1
+    and letters[other_start.column - start.column] == others[start.row - other_start.row]
+  if share_letter { :crossed } else { :clash }
 }
 
+// Reports whether each two words whose tips touch have a third that crosses both.
 fn are_tips_crossed(answers: [Answer], places: [Placement]) -> Bool {
   places.all(first => places.all(second => {
     meeting(answers, first, second) is not :tips_touch or places.any(third => {

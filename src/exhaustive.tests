@@ -1,3 +1,4 @@
+import ./grid { Direction }
 import ./puzzle { Puzzle }
 import ./samples { listed }
 
@@ -20,6 +21,35 @@ test "words may touch at their tips if another crosses both, but never lie side 
   expect most_placed("ab xa by") == 3
   expect most_placed("ab xa yb") == 2
   expect most_placed("ab cd ac bd") == 2
+}
+
+fn placed(word: Size, row: Int, column: Int, direction: Direction) -> Placement {
+  Placement { word, start: Square { row, column }, direction }
+}
+
+test "a word may go just where the annealing search would let it" {
+  answers = listed("aba bab {each("ab", "bb", "aab", "abab")}")
+  crossed = [placed(0, 0, 0, :across), placed(1, -1, each(0, 2), :down)]
+  for row in -6..=6 {
+    for column in -6..=6 {
+      for direction in Direction.all {
+        third = placed(2, row, column, direction)
+        places = crossed[..] + [third]
+        meetings = crossed.map(place => meeting(answers, place, third))
+        fits =
+          meetings.has(:crossed) and not meetings.has(:clash) and are_tips_crossed(answers, places)
+        expect Layout.rebuilt(answers, places).placements.has(third) == fits
+      }
+    }
+  }
+}
+
+test "only this search lets two tips touch before the word that crosses both is there" {
+  answers = listed("cat owl to")
+  (cat, owl, to) = (placed(0, 0, 0, :across), placed(1, 1, 2, :across), placed(2, 0, 2, :down))
+  expect meeting(answers, cat, owl) == :tips_touch and are_tips_crossed(answers, [cat, owl, to])
+  expect Layout.rebuilt(answers, [cat, to, owl]).placements == [cat, to, owl]
+  expect Layout.rebuilt(answers, [cat, owl, to]).placements == [cat, to]
 }
 
 test "nothing is offered that places no more" {

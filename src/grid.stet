@@ -14,6 +14,9 @@ pub fn Direction.turned(self) -> Direction {
   if self is :across { :down } else { :across }
 }
 
+// Exchanges rows and columns.
+pub fn Square.turned(self) -> Square { Square { row: @column, column: @row } }
+
 pub fn Square.moved(self, direction: Direction, steps: Int) -> Square {
   match direction {
     :across => Square { row: @row, column: @column + steps }

@@ -10,8 +10,7 @@ pub fn Placement.square_at(self, at: Int) -> Square { @start.moved(@direction, a
 
 // Exchanges rows and columns.
 pub fn Placement.turned(self) -> Placement {
-  start = Square { row: @start.column, column: @start.row }
-  Placement { word: @word, start, direction: @direction.turned() }
+  Placement { word: @word, start: @start.turned(), direction: @direction.turned() }
 }
 
 // `open` is the direction in which a second word could still pass through the square.
@@ -54,7 +53,7 @@ pub fn Layout.new(answers: [Answer], first: Placement) -> Layout {
   layout
 }
 
-// Returns a layout of placements that are known to fit together.
+// Returns a layout of placements that are known to fit together, in whatever order they come.
 pub fn Layout.of(answers: [Answer], placements: [Placement]) -> Layout {
   var layout = Layout(answers, placements[0])
   for place in placements[1..] { layout.write(answers[place.word].letters, place) }
@@ -62,12 +61,12 @@ pub fn Layout.of(answers: [Answer], placements: [Placement]) -> Layout {
 }
 
 fn Layout.frame_with(self, letters: [Char], place: Placement) -> Frame {
-  @frame.including(place.start).including(place.start.moved(place.direction, letters.size - 1))
+  @frame.including(place.start).including(place.square_at(letters.size - 1))
 }
 
 fn Layout.write(edit self, letters: [Char], place: Placement) {
   for at, letter in letters {
-    square = place.start.moved(place.direction, at)
+    square = place.square_at(at)
     if edit @cells.get(square) is some(cell) {
       cell.open = none
       @crossings += 1
@@ -83,12 +82,16 @@ fn Layout.write(edit self, letters: [Char], place: Placement) {
 
 // Returns how many words this one would cross. Returns none if it would clash with a letter, or
 // touch one that it doesn't cross.
+//
+// exhaustive.stet has the same rule for whole words, in `meeting` and `are_tips_crossed`, so change
+// them together. They differ only for two words whose tips touch. Here the word that crosses both
+// has to be in place first, and there it may come later.
 fn Layout.crossings_at(self, letters: [Char], place: Placement, edit effort: Int) -> Int? {
-  Placement { start, direction, .. } = place
+  direction = place.direction
   var crossings = 0
   for at, letter in letters {
     effort += 1
-    square = start.moved(direction, at)
+    square = place.square_at(at)
     if @cells.get(square) is some(cell) {
       if cell.letter != letter or cell.open != direction { return none }
       crossings += 1
@@ -97,7 +100,7 @@ fn Layout.crossings_at(self, letters: [Char], place: Placement, edit effort: Int
     }
   }
 
-  if [-1, letters.size].any(end => @cells.has(start.moved(direction, end))) { return none }
+  if [-1, letters.size].any(end => @cells.has(place.square_at(end))) { return none }
   crossings
 }
 
@@ -184,8 +187,7 @@ pub fn Layout.grid(self) -> Grid {
   is_tall = @frame.height() > @frame.width()
   var grid = Grid {}
   for square, cell in @cells {
-    shown_at = if is_tall { Square { row: square.column, column: square.row } } else { square }
-    grid.letters[shown_at] = cell.letter
+    grid.letters[if is_tall { square.turned() } else { square }] = cell.letter
   }
 
   grid

@@ -1,5 +1,9 @@
-// Looks for a good way to interlock the answers, by simulated annealing. Each try takes a few words
-// out of a layout and puts them back where they now fit best.
+// Looks for a good way to interlock the answers, with two searches.
+//
+// The first is simulated annealing. Each try takes a few words out of a layout and puts them back
+// where they now score best, which may never leave room for another. So if it leaves an answer out
+// of a short list, exhaustive.stet tries every way of interlocking that list. If that places more,
+// annealing starts again from its layout, to tighten it.
 import parallel
 import random
 import ./answers { Answer }
@@ -10,25 +14,26 @@ import ./puzzle { Puzzle }
 
 pub type Tries = Int where it >= 1, "has to be at least 1"
 
-// The tries are shared among this many separate searches. It doesn't depend on the number of cores,
-// so that a seed gives the same grid on any machine.
-const search_count = 8
+// The tries are shared among this many separate runs of annealing. It doesn't depend on the number
+// of cores, so that a seed gives the same grid on any machine.
+const run_count = 8
 
 // A try takes out up to this many words.
 const most_removed = 6
 
-// At first, a search often accepts a layout that scores this much worse. By its end it never does.
+// At first, a run often accepts a layout that scores this much worse. By its end it never does.
 const first_temperature = 25.0
 
-// Unless the user asks for a number of tries, each search stops at whichever of these comes first.
+// Unless the user asks for a number of tries, each run stops at whichever of these comes first.
 // Either takes a few seconds. Effort is counted and not timed, so that the grid doesn't depend on
 // the machine.
 const default_tries = 20_000
 const default_effort = 50_000_000
 
-// If the tries leave an answer out of a list this short, every way of interlocking it is tried.
-// That stops after a few seconds' effort, which is far more than names or short words need.
-const most_exhausted = 8
+// The exhaustive search takes lists of up to this many answers.
+const most_answers_for_exhaustive = 8
+
+// It stops after a few seconds' effort, which is far more than names or short words need.
 const exhaustive_effort = 200_000_000
 
 fn grown_from(answers: [Answer], word: Size, edit rng: random.Rng) -> Layout {
@@ -94,18 +99,24 @@ fn annealed(
   best
 }
 
-// Each search begins at `start`, or else at a layout of its own.
-fn best_layout(answers: [Answer], start: Layout?, seed: Int, tries: Tries?) -> Layout {
-  layouts = parallel.filled_by(search_count, index => {
+// Each run begins at `start`, or else at a layout of its own.
+fn best_annealed(answers: [Answer], start: Layout?, seed: Int, tries: Tries?) -> Layout {
+  layouts = parallel.filled_by(run_count, index => {
     var rng = random.stream(seed, index)
     match tries {
-      some(count) =>
-        annealed(answers, start, count.ceil_div(search_count), Int.max_value(), edit rng)
+      some(count) => annealed(answers, start, count.ceil_div(run_count), Int.max_value(), edit rng)
       none => annealed(answers, start, default_tries, default_effort, edit rng)
     }
   })
 
-  layouts.max_by(rank) else panic("there's at least one search")
+  layouts.max_by(rank) else panic("there's at least one run")
+}
+
+// Returns a layout that places more answers, if the list is short and the exhaustive search finds
+// one.
+fn fuller_than(layout: Layout, answers: [Answer]) -> Layout? {
+  if answers.size > most_answers_for_exhaustive { return none }
+  exhaustive.fuller_layout(answers, layout.placements.size, exhaustive_effort)
 }
 
 // The same answers, seed and tries always give the same puzzle.
@@ -113,13 +124,9 @@ pub fn interlock(answers: [Answer], seed: Int, tries: Tries?) -> Puzzle {
   require not answers.is_empty()
   claim result.supplied == answers
 
-  var best = best_layout(answers, none, seed, tries)
-
-  // A try puts each word where it scores best, which may never leave room for another.
-  if answers.size <= most_exhausted
-      and exhaustive.fuller_layout(answers, best.placements.size, exhaustive_effort)
-        is some(fuller) {
-    best = best_layout(answers, fuller, seed, tries)
+  var best = best_annealed(answers, none, seed, tries)
+  if fuller_than(best, answers) is some(fuller) {
+    best = best_annealed(answers, fuller, seed, tries)
   }
 
   Puzzle.of(best.grid(), answers) catch flaw { panic("the search made a bad grid: {flaw}") }
