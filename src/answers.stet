@@ -142,9 +142,9 @@ fn checked_letters(typed: Str) -> Letters {
 }
 
 // A line of the list. Its text leaves out any number that it starts with, such as "1. ".
-data Line { text: Text, is_numbered: Bool }
+data InputLine { text: Text, is_numbered: Bool }
 
-fn parse_line(line: Line, clues: Clues) -> Answer {
+fn parse_line(line: InputLine, clues: Clues) -> Answer {
   // The solver has something to read.
   claim if succeeds and clues is :required { has_text(result.clue) }
 
@@ -169,33 +169,33 @@ fn is_list_number(word: Str) -> Bool {
 }
 
 // The number takes one space or tab with it. Any other tab stays, as it may mark an empty cell.
-fn drop_number(line: Str) -> Line {
+fn drop_number(line: Str) -> InputLine {
   (indent, body) = unicode.split_prefix_where(line, each => each.is_space() or is_invisible(each))
   (word, rest) = unicode.split_prefix_where(body, each => not each.is_space())
-  if not is_list_number(as_seen(word)) { return Line { text: line, is_numbered: false } }
+  if not is_list_number(as_seen(word)) { return InputLine { text: line, is_numbered: false } }
   space_size = rest.chars.first()?.utf8_size() else 0
-  Line { text: indent + rest[space_size..], is_numbered: true }
+  InputLine { text: indent + rest[space_size..], is_numbered: true }
 }
 
 // Returns the lines without the space around them, and with no text if they look blank. But in a
 // list that has columns, a tab at either end marks an empty cell, and is kept.
-fn lines_of(list: Str) -> List<Line> {
+fn lines_of(list: Str) -> List<InputLine> {
   // Some spreadsheets end their lines with a carriage return alone.
   text = list.trim_prefix("\u{feff}").replace("\r\n", "\n").replace("\r", "\n")
   lines = text.lines().map(drop_number)
   has_columns = lines.any(line => has_text(line.text) and unicode.trim(line.text).has('\t'))
   lines.map(line => {
-    if not has_text(line.text) { return Line { ..line, text: "" } }
+    if not has_text(line.text) { return InputLine { ..line, text: "" } }
     trimmed =
       unicode.trim_where(line.text, each => each.is_space() and not (has_columns and each == '\t'))
-    Line { ..line, text: trimmed }
+    InputLine { ..line, text: trimmed }
   })
 }
 
 // It takes a space after the #, so that an answer such as "#1 fan" isn't skipped without a word.
 fn is_comment(line: Str) -> Bool { line == "#" or line.starts_with("# ") }
 
-spec fn needs_answer(line: Line) -> Bool {
+spec fn needs_answer(line: InputLine) -> Bool {
   line.is_numbered or (line.text != "" and line.text != "#" and not line.text.starts_with("# "))
 }
 

@@ -8,7 +8,7 @@ import ./layout { Layout, Placement }
 data Piece { place: Placement, group: Size }
 
 // Two pieces, by their positions in a list, and where each has the letter that they could share.
-data Crossing { piece: Size, at: Size, other: Size, other_at: Size }
+data PossibleCrossing { piece: Size, at: Size, other: Size, other_at: Size }
 
 // Two words that run the same way may only touch at their tips, where a third has to cross both:
 //
@@ -52,7 +52,7 @@ fn are_tips_crossed(answers: [Answer], places: [Placement]) -> Bool {
 }
 
 // Moves the other piece's group to make the crossing. Returns none if its words would clash.
-fn joined(answers: [Answer], pieces: [Piece], crossing: Crossing) -> List<Piece>? {
+fn joined(answers: [Answer], pieces: [Piece], crossing: PossibleCrossing) -> List<Piece>? {
   (fixed, moving) = (pieces[crossing.piece], pieces[crossing.other])
   if fixed.group == moving.group { return none }
   needs_turn = moving.place.direction == fixed.place.direction
@@ -77,12 +77,12 @@ fn joined(answers: [Answer], pieces: [Piece], crossing: Crossing) -> List<Piece>
   next
 }
 
-fn Crossing.groups(self, pieces: [Piece]) -> [Size; 2] {
+fn PossibleCrossing.groups(self, pieces: [Piece]) -> [Size; 2] {
   [pieces[@piece].group, pieces[@other].group]
 }
 
 // Reports whether these crossings lead from each group to every other.
-fn could_all_join(pieces: [Piece], crossings: [Crossing]) -> Bool {
+fn could_all_join(pieces: [Piece], crossings: [PossibleCrossing]) -> Bool {
   var groups = pieces.map(piece => piece.group)
   for crossing in crossings {
     (kept, merged) = (groups[crossing.piece], groups[crossing.other])
@@ -100,7 +100,7 @@ const join_effort = 8
 type Search { answers: [Answer], effort_left: Int }
 
 // Returns a layout of all the pieces, if these crossings can join their groups into one.
-fn Search.completed(edit self, pieces: [Piece], offered: [Crossing]) -> Layout? {
+fn Search.completed(edit self, pieces: [Piece], offered: [PossibleCrossing]) -> Layout? {
   if pieces.all(piece => piece.group == pieces[0].group) {
     places = pieces.map(piece => piece.place)
     return if are_tips_crossed(@answers, places) { Layout.of(@answers, places) } else { none }
@@ -128,14 +128,16 @@ fn Search.holding(edit self, words: [Size]) -> Layout? {
   @effort_left -= words.sum(word => @answers[word].letters.size).pow(2) * join_effort
   if @effort_left <= 0 { return none }
 
-  var pieces = List<Piece>(), crossings = List<Crossing>()
+  var pieces = List<Piece>(), crossings = List<PossibleCrossing>()
   for piece, word in words {
     place = Placement { word, start: Square { row: 0, column: 0 }, direction: :across }
     pieces.push(Piece { place, group: piece })
     for other in 0..piece {
       for at, letter in @answers[word].letters {
         for other_at, other_letter in @answers[words[other]].letters {
-          if letter == other_letter { crossings.push(Crossing { piece, at, other, other_at }) }
+          if letter == other_letter {
+            crossings.push(PossibleCrossing { piece, at, other, other_at })
+          }
         }
       }
     }

@@ -14,10 +14,10 @@ pub fn Placement.turned(self) -> Placement {
 }
 
 // `open` is the direction in which a second word could still pass through the square.
-data Cell { letter: Char, open: Direction? }
+data FilledSquare { letter: Char, open: Direction? }
 
 pub type Layout {
-  cells: Map<Square, Cell>,
+  filled: Map<Square, FilledSquare>,
   squares_with: Map<Char, List<Square>>,  // Where each letter is.
   frame: Frame,
   crossings: Int,
@@ -41,7 +41,7 @@ pub fn Layout.score(self) -> Int { score_of(@crossings, @frame) }
 
 pub fn Layout.new(answers: [Answer], first: Placement) -> Layout {
   var layout = Layout {
-    cells: Map(),
+    filled: Map(),
     squares_with: Map(),
     frame: Frame.around(first.start),
     crossings: 0,
@@ -67,11 +67,11 @@ fn Layout.frame_with(self, letters: [Char], place: Placement) -> Frame {
 fn Layout.write(edit self, letters: [Char], place: Placement) {
   for at, letter in letters {
     square = place.square_at(at)
-    if edit @cells.get(square) is some(cell) {
-      cell.open = none
+    if edit @filled.get(square) is some(taken) {
+      taken.open = none
       @crossings += 1
     } else {
-      @cells[square] = Cell { letter, open: place.direction.turned() }
+      @filled[square] = FilledSquare { letter, open: place.direction.turned() }
       @squares_with.get_or_insert(letter, []).push(square)
     }
   }
@@ -92,15 +92,15 @@ fn Layout.crossings_at(self, letters: [Char], place: Placement, edit effort: Int
   for at, letter in letters {
     effort += 1
     square = place.square_at(at)
-    if @cells.get(square) is some(cell) {
-      if cell.letter != letter or cell.open != direction { return none }
+    if @filled.get(square) is some(taken) {
+      if taken.letter != letter or taken.open != direction { return none }
       crossings += 1
-    } else if [-1, 1].any(side => @cells.has(square.moved(direction.turned(), side))) {
+    } else if [-1, 1].any(side => @filled.has(square.moved(direction.turned(), side))) {
       return none
     }
   }
 
-  if [-1, letters.size].any(end => @cells.has(place.square_at(end))) { return none }
+  if [-1, letters.size].any(end => @filled.has(place.square_at(end))) { return none }
   crossings
 }
 
@@ -118,7 +118,7 @@ fn Layout.best_place(
     squares = @squares_with.get(letter) else continue
     for square in squares {
       effort += 1
-      direction = @cells[square].open else continue
+      direction = @filled[square].open else continue
       place = Placement { word, start: square.moved(direction, -at), direction }
       crossings = @crossings_at(letters, place, edit effort) else continue
       score = score_of(crossings, @frame_with(letters, place))
@@ -186,8 +186,8 @@ pub fn Layout.fill(edit self, answers: [Answer], edit rng: random.Rng) {
 pub fn Layout.grid(self) -> Grid {
   is_tall = @frame.height() > @frame.width()
   var grid = Grid {}
-  for square, cell in @cells {
-    grid.letters[if is_tall { square.turned() } else { square }] = cell.letter
+  for square, taken in @filled {
+    grid.letters[if is_tall { square.turned() } else { square }] = taken.letter
   }
 
   grid
