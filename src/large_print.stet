@@ -104,18 +104,24 @@ fn Template.text_pages(self, content: Content) -> List<Page> {
     .map(lines => Page { ..@sheet, lines: @sheet.lines + lines })
 }
 
-// Nothing is ever shrunk. The grid's parts come first, and then its clues or answers.
-pub fn arrange(content: Content, paper: Paper) -> List<Page> {
+// A sheet's pages. The first `part_count` have the grid's parts, and the rest its clues or answers.
+pub data LargeSheet { pages: List<Page>, part_count: Size }
+
+// Nothing is ever shrunk.
+pub fn arrange(content: Content, paper: Paper) -> LargeSheet {
   require title_fits(content.title, paper)
-  claim every sheet in result { sheet.is_large() }
-  claim draw_parts(result, parts.cut(content.frame), content.tiles)
+  claim every sheet in result.pages { sheet.is_large() }
+  claim draw_parts(result.pages, parts.cut(content.frame), content.tiles)
+  claim result.part_count == parts.cut(content.frame).size
 
   template = Template.of(content, paper)
-  var pages = template.grid_pages(content) + template.text_pages(content)
+  grid_pages = template.grid_pages(content)
+  part_count = grid_pages.size
+  var pages = grid_pages + template.text_pages(content)
   count = pages.size
   for at, edit sheet in pages {
     _ = sheet.add_centered("Page {at + 1} of {count}", text_size, :subtitle, template.footer_top())
   }
 
-  pages
+  LargeSheet { pages, part_count }
 }

@@ -15,12 +15,15 @@ fn listing(clues: [Text] = ["Clue"], number: Int = 12) -> List<Section> {
   [Section { heading: "Couldn't place", items }]
 }
 
+fn pages_of(content: Content, paper: Paper) -> List<Page> { arrange(content, paper).pages }
+
 fn texts(sheet: Page, style: Style) -> List<Text> {
   sheet.lines.filter(line => line.style == style).map(line => line.text)
 }
 
 fn captions(content: Content) -> List<Text> {
-  arrange(content, :letter).map(sheet => (texts(sheet, :title) + texts(sheet, :subtitle)).join("|"))
+  pages_of(content, :letter)
+    .map(sheet => (texts(sheet, :title) + texts(sheet, :subtitle)).join("|"))
 }
 
 test "every page has the titles and its number, and a part says where it goes" {
@@ -41,7 +44,7 @@ test "instructions have a line for each sentence" {
 }
 
 test "an empty part has a page, and the parts' edges match" {
-  pages = arrange(sheet_with(25, 24, listing()), each(Paper.all))
+  pages = pages_of(sheet_with(25, 24, listing()), each(Paper.all))
   expect pages.map(sheet => sheet.cells.map(cell => cell.side)) == [[40.0], [], [], [40.0], []]
   expect pages.filter_map(sheet => sheet.panel).map(panel => (panel.width, panel.height))
     == [(520.0, 480.0), (480.0, 480.0), (520.0, 480.0), (480.0, 480.0)]
@@ -86,12 +89,12 @@ test "the biggest part fits below the longest titles, and any number fits in its
   number = each(1, 9999, 10_000, 100_000)
   content = sheet_with(23, 23, listing(number: number), number)
   tallest = Content { ..content, title: title_of(3), subtitle: title_of(2) }
-  for sheet in arrange(tallest, each(Paper.all)) { expect_legible(sheet) }
+  for sheet in pages_of(tallest, each(Paper.all)) { expect_legible(sheet) }
 }
 
 test "a number is only narrowed once it has five digits" {
   number = each(9999, 10_000)
-  image = svg.document(arrange(sheet_with(23, 23, listing(number: number), number), :a4)[0])
+  image = svg.document(pages_of(sheet_with(23, 23, listing(number: number), number), :a4)[0])
   expect image.contains("textLength") == (number == 10_000)
   expect image.contains(`textLength="20.70" lengthAdjust="spacingAndGlyphs">`) == (number == 10_000)
 }
@@ -115,7 +118,7 @@ test "nothing is too small, overlaps or is in the margin" (
     item_kind,
   }
 
-  pages = arrange(content, paper)
+  pages = pages_of(content, paper)
   for sheet in pages { expect_legible(sheet) }
   shown = pages.flat_map(sheet => texts(sheet, :body)).map(text => text.trim_suffix("-"))
   expect shown.join("").replace(" ", "") == clues.join("").replace(" ", "")
@@ -125,8 +128,8 @@ test "the retirement example's puzzle takes three pages at most" {
   puzzle = search.interlock(party(), 1, 200)
   for title in ["Crossword", title_of(3)] {
     for paper in Paper.all {
-      expect arrange(sheets.crossword(puzzle, title), paper).size <= 3
-      expect arrange(sheets.fill_in(FillIn.of(puzzle), title), paper).size <= 3
+      expect pages_of(sheets.crossword(puzzle, title), paper).size <= 3
+      expect pages_of(sheets.fill_in(FillIn.of(puzzle), title), paper).size <= 3
     }
   }
 }

@@ -8,8 +8,8 @@ import ./content { Content }
 import ./fill_in { FillIn }
 import ./large_print
 import ./ordinary_print
-import ./page { Paper }
-import ./parts
+import ./page { Paper, Print }
+import ./printout { Printout }
 import ./puzzle { Entry, Puzzle }
 import ./search
 import ./sheet_files { SheetFile }
@@ -41,9 +41,7 @@ Options is cli.Cli {
 
 // The rules about saving are on `save` and `run`, so there's to be no other way to write a file.
 claim never uses files except [files.read, save]
-claim never uses save except [save_ordinary, save_large]
-claim never uses save_ordinary except [save_sheets]
-claim never uses save_large except [save_sheets]
+claim never uses save except [save_sheets]
 claim never uses save_sheets except [run]
 
 // The ways that a run can fail. Each holds the message for the user.
@@ -143,70 +141,42 @@ fn save(folder: Path, files: [SheetFile]) {
   for file in files { io.save(file_in(folder, file.name), file.contents) }
 }
 
-// Beyond this, text prints smaller than 7 points.
-const most_legible_zoom = 1.43
+fn save_summary(printout: Printout) -> Text {
+  match printout {
+    :ordinary(puzzle, _) => {
+      var text = "Saved puzzle.svg and key.svg."
+      if ordinary_print.has_small_print(puzzle) {
+        text += "\nThe print is small. For full size, enlarge it {puzzle.zoom.to_fixed(1)} times."
+        text += "\nOr add --large-print."
+      }
 
-fn save_ordinary(sheet: Content, key: Content, paper: Paper, folder: Path) -> Text {
-  claim before sheet_files.ordinary(puzzle_page, key_page) {
-    puzzle_page.draws(sheet.tiles) and key_page.draws(key.tiles)
+      text
+    }
+    :large(_, puzzle, key) => {
+      var text =
+        "Saved the puzzle on {puzzle.pages.size} pages and the key on {key.pages.size} pages.\n"
+      if puzzle.part_count > 1 {
+        text += "The grid is in {puzzle.part_count} parts, to be joined.\n"
+      }
+
+      text + "To print the puzzle, open large-puzzle.html."
+    }
   }
-
-  claim before save(_, files) { last sheet_files.ordinary returned made and made == files }
-  claim if succeeds { save returned _ }
-
-  puzzle_page = ordinary_print.arrange(sheet, paper)
-  files = sheet_files.ordinary(puzzle_page, ordinary_print.arrange(key, paper))
-  save(folder, files)
-  var message = "Saved puzzle.svg and key.svg."
-  if puzzle_page.zoom > most_legible_zoom {
-    message += "\nThe print is small. For full size, enlarge it {puzzle_page.zoom.to_fixed(1)} times."
-    message += "\nOr add --large-print."
-  }
-
-  message
 }
 
-fn save_large(sheet: Content, key: Content, paper: Paper, folder: Path) -> Text {
-  claim before sheet_files.large(_, puzzle_pages, key_pages) {
-    large_print.draw_parts(puzzle_pages, parts.cut(sheet.frame), sheet.tiles)
-      and large_print.draw_parts(key_pages, parts.cut(key.frame), key.tiles)
-      and every each in puzzle_pages + key_pages { each.is_large() }
+// Returns what was saved.
+fn save_sheets(sheet: Content, key: Content, options: Options, folder: Path) -> Printout {
+  claim before Printout.of(first, second, print, _) {
+    identical(first, sheet) and identical(second, key) and (print is :large) == options.large_print
   }
 
-  claim before save(_, files) { last sheet_files.large returned made and made == files }
+  claim before save(_, files) { last Printout.of returned made and files == made.files() }
   claim if succeeds { save returned _ }
 
-  puzzle_pages = large_print.arrange(sheet, paper)
-  key_pages = large_print.arrange(key, paper)
-  save(folder, sheet_files.large(sheet.title, puzzle_pages, key_pages))
-  var message =
-    "Saved the puzzle on {puzzle_pages.size} pages and the key on {key_pages.size} pages.\n"
-  part_count = parts.cut(sheet.frame).size
-  if part_count > 1 {
-    message += "The grid is in {part_count} parts, to be joined.\n"
-  }
-
-  message + "To print the puzzle, open large-puzzle.html."
-}
-
-// Returns what to tell the user.
-fn save_sheets(sheet: Content, key: Content, options: Options, folder: Path) -> Text {
-  claim if options.large_print { save_ordinary never called } else { save_large never called }
-  claim before save_ordinary(first, second, _, _) {
-    identical(first, sheet) and identical(second, key)
-  }
-
-  claim before save_large(first, second, _, _) {
-    identical(first, sheet) and identical(second, key)
-  }
-
-  claim if succeeds { save returned _ }
-
-  if options.large_print {
-    save_large(sheet, key, options.paper, folder)
-  } else {
-    save_ordinary(sheet, key, options.paper, folder)
-  }
+  print: Print = if options.large_print { :large } else { :ordinary }
+  printout = Printout.of(sheet, key, print, options.paper)
+  save(folder, printout.files()) catch e { fail Failure.write_failed("{e}") }
+  printout
 }
 
 fn run(options: Options) {
@@ -276,7 +246,7 @@ fn run(options: Options) {
   report += match options.out {
     some(folder) => {
       key = sheets.key(puzzle, options.title)
-      save_sheets(sheet, key, options, folder.path()) catch e { fail Failure.write_failed("{e}") }
+      save_summary(save_sheets(sheet, key, options, folder.path()))
     }
     none => "To save it as SVG, add --out FOLDER."
   }

@@ -6,6 +6,7 @@ import ./paragraphs
 
 const gutter = 16.0
 const body_size = Print.ordinary.text_size
+const least_legible_size = 7.0
 const item_gap = 3
 const heading_height = 17
 const section_gap = 10
@@ -151,3 +152,6 @@ pub fn arrange(content: Content, paper: Paper) -> Page {
     zoom *= 1.03
   }
 }
+
+// Reports whether the page was shrunk so far that its clues or words are hard to read.
+pub fn has_small_print(page: Page) -> Bool { body_size / page.zoom < least_legible_size }

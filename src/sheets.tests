@@ -89,7 +89,7 @@ test "a clue ends with its lengths, and no line breaks inside one or beside a br
   content = crossword(Puzzle.of(drawn([supplied[0].spelling()]), supplied), "Title")
   pages = match print {
     :ordinary => [ordinary_print.arrange(content, paper)]
-    :large => large_print.arrange(content, paper)
+    :large => large_print.arrange(content, paper).pages
   }
 
   lines = pages.flat_map(sheet => sheet.lines.filter(line => line.style is :body))
