@@ -7,10 +7,10 @@ import ./answers { Answer, Clues }
 import ./content { Content }
 import ./fill_in { FillIn }
 import ./large_print
-import ./ordinary_print
 import ./page { Paper, Print }
 import ./printout { Printout }
 import ./puzzle { Entry, Puzzle }
+import ./report
 import ./search
 import ./sheet_files { SheetFile }
 import ./sheets
@@ -70,28 +70,6 @@ fn entry_to_give(wanted: Str, puzzle: Puzzle) -> Entry {
   fail Failure.bad_option("\"{wanted}\" isn't in the list, so it can't be given")
 }
 
-fn summary(puzzle: Puzzle) -> Text {
-  claim every answer in puzzle.left_out { result.contains("Couldn't place: {answer.typed}\n") }
-
-  frame = puzzle.grid.frame()
-  var text = "{puzzle.grid.picture()}\n"
-  text += "Placed {puzzle.entries.size.with_commas()} of {puzzle.supplied.size.with_noun("answer", "answers")}"
-  text += " in {frame.width()} by {frame.height()} squares,"
-  text += " with {puzzle.crossing_count().with_noun("crossing", "crossings")}.\n"
-  for answer in puzzle.left_out { text += "Couldn't place: {answer.typed}\n" }
-  text
-}
-
-const fewer_might_do = " Fewer might do, but the search for them gave up."
-
-fn starter_summary(made: FillIn) -> Text {
-  claim result.ends_with("{fewer_might_do}\n") == made.may_have_spares
-
-  count = made.starters().size.with_noun("starter letter", "starter letters")
-  doubt = if made.may_have_spares { fewer_might_do } else { "" }
-  "The fill-in has one solution, with {count}.{doubt}\n"
-}
-
 fn file_in(folder: Path, name: Str) -> Path { "{folder}/{name}" }
 
 fn is_folder(path: Path) -> Bool { file_details.metadata(path, false)?.kind == :folder }
@@ -139,29 +117,6 @@ fn save(folder: Path, files: [SheetFile]) {
   _lock = io.lock("{folder}/")
   remove_old_sheets(folder)
   for file in files { io.save(file_in(folder, file.name), file.contents) }
-}
-
-fn save_summary(printout: Printout) -> Text {
-  match printout {
-    :ordinary(puzzle, _) => {
-      var text = "Saved puzzle.svg and key.svg."
-      if ordinary_print.has_small_print(puzzle) {
-        text += "\nThe print is small. For full size, enlarge it {puzzle.zoom.to_fixed(1)} times."
-        text += "\nOr add --large-print."
-      }
-
-      text
-    }
-    :large(_, puzzle, key) => {
-      var text =
-        "Saved the puzzle on {puzzle.pages.size} pages and the key on {key.pages.size} pages.\n"
-      if puzzle.part_count > 1 {
-        text += "The grid is in {puzzle.part_count} parts, to be joined.\n"
-      }
-
-      text + "To print the puzzle, open large-puzzle.html."
-    }
-  }
 }
 
 // Returns what was saved.
@@ -214,12 +169,12 @@ fn run(options: Options) {
 
   // The user is told what was left out, and whether fewer starters might do.
   claim if succeeds { Console.print called }
-  claim before Console.print(report) {
-    last search.interlock returned puzzle and report.starts_with(summary(puzzle))
+  claim before Console.print(text) {
+    last search.interlock returned puzzle and text.starts_with(report.summary(puzzle))
   }
 
-  claim before Console.print(report) {
-    every FillIn.of(_, _, _) returned made { report.contains(starter_summary(made)) }
+  claim before Console.print(text) {
+    every FillIn.of(_, _, _) returned made { text.contains(report.starter_summary(made)) }
   }
 
   if options.give is not none and not options.fill_in {
@@ -232,27 +187,27 @@ fn run(options: Options) {
 
   supplied = read_answers(options.list.path(), if options.fill_in { :optional } else { :required })
   puzzle = search.interlock(supplied, options.seed, options.tries)
-  var report = summary(puzzle)
+  var text = report.summary(puzzle)
   sheet = if options.fill_in {
     given = options.give.map(wanted => entry_to_give(wanted, puzzle))
     made = FillIn.of(puzzle, given)
-    report += starter_summary(made)
-    if given is some(entry) { report += "Given: {entry.answer.typed}\n" }
+    text += report.starter_summary(made)
+    if given is some(entry) { text += report.given_line(entry) }
     sheets.fill_in(made, options.title)
   } else {
     sheets.crossword(puzzle, options.title)
   }
 
-  report += match options.out {
+  text += match options.out {
     some(folder) => {
       key = sheets.key(puzzle, options.title)
-      save_summary(save_sheets(sheet, key, options, folder.path()))
+      report.save_summary(save_sheets(sheet, key, options, folder.path()))
     }
-    none => "To save it as SVG, add --out FOLDER."
+    none => report.how_to_save
   }
 
   // Printing comes last, since a closed pipe ends the program.
-  Console.print(report)
+  Console.print(text)
 }
 
 fn report_error(exit_code: u8, message: Str) -> u8 {

@@ -1,6 +1,5 @@
 // Runs the real main on a simulated machine. The tests that do so are in command/, by subject.
 import server/scenarios { CommandResult, main_host, read_file }
-import ./samples { drawn, listed }
 
 const small_list = "Tea: A drink\nZoo bus: A ride\nCat: A pet\n"
 
@@ -37,12 +36,4 @@ pub fn saved_names() -> List<Text> {
 pub fn lines_on(name: Str, style: page.Style) -> List<Text> {
   lines = saved(name).lines().filter(line => line.contains("class=\"{style.name}\""))
   lines.map(line => line.trim_suffix("</text>").cut_last('>').1 else panic("a tag ends"))
-}
-
-test "the user is told that fewer starters might do, just when a search gave up" {
-  puzzle = Puzzle.of(drawn(["CAT", "O..", "W.."]), listed("cat cow"))
-  settled = "The fill-in has one solution, with 1 starter letter."
-  expect starter_summary(FillIn.of(puzzle)) == "{settled}\n"
-  expect starter_summary(FillIn.of(puzzle, effort: 0))
-    == "{settled} Fewer might do, but the search for them gave up.\n"
 }
