@@ -1,6 +1,5 @@
-// The command itself. Only this module reads, prints or saves anything.
+// The command itself: its options, its steps and its exit codes.
 import cli
-import file_details
 import io
 import system
 import ./answers { Answer, Clues }
@@ -12,7 +11,7 @@ import ./printout { Printout }
 import ./puzzle { Entry, Puzzle }
 import ./report
 import ./search
-import ./sheet_files { SheetFile }
+import ./sheet_folder { save }
 import ./sheets
 
 // Makes a crossword from a list that has a line such as "Gold watch: A parting gift" for each
@@ -39,7 +38,8 @@ Options is cli.Cli {
   tries as "--tries N"
 }
 
-// The rules about saving are on `save` and `run`, so there's to be no other way to write a file.
+// The rules about saving are on `save`, `save_sheets` and `run`, so there's to be no other way to
+// write a file.
 claim never uses files except [files.read, save]
 claim never uses save except [save_sheets]
 claim never uses save_sheets except [run]
@@ -68,55 +68,6 @@ fn entry_to_give(wanted: Str, puzzle: Puzzle) -> Entry {
   }
 
   fail Failure.bad_option("\"{wanted}\" isn't in the list, so it can't be given")
-}
-
-fn file_in(folder: Path, name: Str) -> Path { "{folder}/{name}" }
-
-fn is_folder(path: Path) -> Bool { file_details.metadata(path, false)?.kind == :folder }
-
-// The names come sorted, so a key goes before its puzzle, and is never left by itself.
-fn remove_old_sheets(folder: Path) {
-  claim never uses files except [files.read, io.remove]
-  claim before io.remove(path, _) {
-    last io.list_names(folder) returned names and any name in names {
-      sheet_files.is_sheet_name(name) and path == file_in(folder, name)
-    }
-  }
-
-  claim if succeeds {
-    last io.list_names(folder) returned names and every name in names {
-      not sheet_files.is_sheet_name(name)
-        or is_folder(file_in(folder, name)) returned true
-        or io.remove(file_in(folder, name)) returned _
-    }
-  }
-
-  for name in io.list_names(folder) {
-    if sheet_files.is_sheet_name(name) and not is_folder(file_in(folder, name)) {
-      io.remove(file_in(folder, name))
-    }
-  }
-}
-
-// Every old sheet is removed before any new one is saved. So a run that stops partway never leaves
-// its sheets beside another run's.
-fn save(folder: Path, files: [SheetFile]) {
-  claim never uses files except [files.read, io.make_folders, io.lock, remove_old_sheets, io.save]
-  claim before remove_old_sheets(_) { io.save never called }
-  claim before io.save(path, contents) {
-    remove_old_sheets(folder) returned _
-      and io.save never failed
-      and files.get(io.save.calls.size) is some(file)
-      and path == file_in(folder, file.name)
-      and contents == file.contents.bytes
-  }
-
-  claim if succeeds { io.save.calls.size == files.size and io.save never failed }
-
-  io.make_folders(folder)
-  _lock = io.lock("{folder}/")
-  remove_old_sheets(folder)
-  for file in files { io.save(file_in(folder, file.name), file.contents) }
 }
 
 // Returns what was saved.
