@@ -52,17 +52,24 @@ fn rare_width(character: Char) -> Int {
   }
 }
 
-fn estimate(text: Str) -> Int { unicode.nfd(text).char_list().sum(character_width) }
+fn estimate(text: Str) -> Int {
+  var width = 0
+  for character in unicode.nfd(text).chars { width += character_width(character) }
+  width
+}
 
-fn thousandths_in(text: Str) -> Int {
-  if not alphabets.are_in(text) { return estimate(text) }
+// Estimates only the graphemes that alphabets.stet has no width for.
+fn width_by_graphemes(text: Str) -> Int {
   graphemes = unicode.graphemes(text).list()
   var width = 0
   for at, known in alphabets.widths_of(graphemes) { width += (known else estimate(graphemes[at])) }
   width
 }
 
-pub fn width_of(text: Str, font_size: F64) -> F64 { F64(thousandths_in(text)) * font_size / 1000.0 }
+pub fn width_of(text: Str, font_size: F64) -> F64 {
+  thousandths = if alphabets.are_in(text) { width_by_graphemes(text) } else { estimate(text) }
+  F64(thousandths) * font_size / 1000.0
+}
 
 // These ranges are generous, as it does little harm to set lines too far apart.
 fn may_be_tall(character: Char) -> Bool {
