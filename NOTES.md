@@ -40,7 +40,6 @@ None.
   What follows a number is never a comment.
 - The invisible characters that an answer ignores are left off the key, and don't fill a cell or hide
   a line's number or the headings. A clue keeps them.
-- If an answer can't be placed, the puzzle is still made, and the exit code is 0.
 - Placing one more answer always beats a tighter grid.
 - A clue's lengths share a line with its last word if a line has room for both. Otherwise they start
   a line, and only break after their commas.
@@ -51,9 +50,7 @@ None.
   than without it.
 - --give ignores the invisible characters that an answer does, but it doesn't drop a line's number or
   a clue. If it's repeated, the last one counts, as for any option.
-- In ordinary print, the puzzle and the key are one page each. What doesn't fit is shrunk, never cut.
-  If the puzzle's clues or words would be under 7 points, the program says so, and suggests
-  --large-print. It doesn't warn about the numbers in the squares, or about the key.
+- There's no warning of small print for the numbers in the squares, or for the key.
 - A browser adds no margin of its own when it prints a sheet.
 - A clue with stacked accents, or in a script such as Arabic, has its lines further apart. A grid
   that shows a letter beyond A to Z has all its letters a little smaller.
